@@ -1,0 +1,15 @@
+# Notes
+
+## Open questions about the spec
+- **May a run be rewound?** The spec doesn't say. It may, since a long machine would otherwise be lost to one wrong step. Rewinding takes the whole world back to an earlier tick, so "spent fuses stay spent" holds along any one run, and no fuse is ever gained by it.
+- **Does anything but walking take time?** The spec only names steps. Here taking, fitting, dropping and waiting each take one tick too.
+- **Where can a detour go?** At the hooks, which are stages that are left free for one. An empty hook passes on whatever motion it gets.
+
+## Rules that must always hold
+1. A part fires when its neighbor delivers the kind of motion that it accepts, and never otherwise.
+2. A spent fuse stays spent.
+3. Every part is in exactly one place: in the machine, on the floor or in one of her two hands. None is copied or lost.
+4. Each thing that she does moves the machine on by exactly one tick, and nothing else moves it. What she can't do costs nothing.
+5. She can't take a part out of the machine until it has fired, unless she fitted it herself.
+6. Every machine is one that ran to the egg, less some parts, and she can repair it in time.
+7. The replay shows the run just as it was played, from the marble on.
