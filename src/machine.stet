@@ -1,0 +1,22 @@
+// A machine is a list of stages in the order that they fire, from the marble to the egg.
+import ./parts { Motion, Part }
+
+pub type Mount =
+  | bolted        // Its part came with the machine.
+  | gap(Part)     // This part was removed from it.
+  | hook(Motion)  // It's left free for a detour. The machine was built to send this motion through.
+
+pub data Stage {
+  mount: Mount,
+  part: Part? = none,
+  spare: Part? = none,       // What's lying on the floor in front of it.
+  has_ladder: Bool = false,  // Whether a ladder leads down from here.
+}
+
+pub fn bolted(part: Part) -> Stage { Stage { mount: :bolted, part } }
+
+pub fn gap(missing: Part) -> Stage { Stage { mount: :gap(missing) } }
+
+pub fn hook(motion: Motion) -> Stage { Stage { mount: :hook(motion) } }
+
+pub fn Stage.is_empty_hook(self) -> Bool { @part is none and @mount is :hook(_) }
