@@ -1,0 +1,62 @@
+// Small machines and moves that several modules' tests share.
+import ./game { Game, Move }
+import ./machine { Stage, bolted, gap, hook }
+
+// Each letter is a move: < > ^ v walk, t takes, g grabs from the floor, 1 and 2 fit, ! and @ drop,
+// and a dot waits.
+pub table move_of(letter: Char) -> Move {
+  '<'  => :walk(:left)
+  '>'  => :walk(:right)
+  '^'  => :walk(:up)
+  'v'  => :walk(:down)
+  't'  => :scavenge
+  'g'  => :pick_up
+  '1'  => :fit(:first)
+  '2'  => :fit(:second)
+  '!'  => :drop(:first)
+  '@'  => :drop(:second)
+  else => :wait
+}
+
+pub fn after(stages: List<Stage>, letters: Str) -> Game {
+  var game = Game.new(stages)
+  for letter in letters.chars { game.play(move_of(letter)) }
+  game
+}
+
+// The first skittle has fired after 5 ticks, and the reaction comes to the gap after 10.
+pub fn missing_skittle() -> List<Stage> {
+  [
+    bolted(:marble),
+    bolted(:skittle),
+    bolted(:dominoes),
+    bolted(:spoon),
+    gap(:skittle),
+    bolted(:egg),
+  ]
+}
+
+// The skittle can't be brought to the gap in time, unless the tortoise goes on the hook first.
+pub fn needs_detour() -> List<Stage> {
+  [
+    Stage { ..bolted(:marble), spare: :tortoise },
+    bolted(:skittle),
+    hook(:push),
+    bolted(:spoon),
+    gap(:skittle),
+    bolted(:egg),
+  ]
+}
+
+// It has a fuse, a gap for another, and a spare one on the floor.
+pub fn two_fuses() -> List<Stage> {
+  [
+    bolted(:marble),
+    Stage { ..bolted(:seesaw), spare: :fuse },
+    Stage { ..bolted(:lighter), spare: :boot },
+    Stage { ..bolted(:fuse), spare: :mug },
+    gap(:fuse),
+    bolted(:kettle),
+    bolted(:egg),
+  ]
+}
