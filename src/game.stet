@@ -71,8 +71,62 @@ pub fn Game.why_stuck(self, at: Size) -> Refusal? {
   }
 }
 
+// How many of this part there are, in all of the places where a part can be.
+pub spec fn total(game: Game, part: Part) -> Int {
+  game.stages.count(stage => stage.part == some(part))
+    + game.stages.count(stage => stage.spare == some(part))
+    + (if game.hands[0] == some(part) { 1 } else { 0 })
+    + (if game.hands[1] == some(part) { 1 } else { 0 })
+}
+
 // Makes the move, and then the machine moves on by a tick. It fails with a Refusal.
 pub fn Game.play(edit self, move: Move) {
+  // **One tick.** A move is one tick of the machine, and one that's refused changes nothing.
+  claim if succeeds { reaction.is_one_tick(old @reaction, @reaction, @stages) }
+  claim if fails { identical(self, old self) }
+
+  // **One place.** No part is copied or lost, and she only handles those that she's standing at.
+  claim every part: Part { total(self, part) == total(old self, part) }
+  claim @stages.size == old @stages.size
+  claim every at in 0..@stages.size { at == old @spot or @stages[at] == (old @stages)[at] }
+
+  // **Spent.** A fuse or a candle that has been lit stays where it burnt, and the reaction never
+  // comes back to it.
+  claim @reaction.front >= old @reaction.front
+  claim every at in 0..=old @reaction.front {
+    if (old @stages)[at].part is some(:fuse | :candle) {
+      @stages[at].part == (old @stages)[at].part
+    }
+  }
+
+  // **Scavenging.** A part that came with the machine stays in it until it has fired. After that
+  // she can always take a reusable one, if she has a hand free.
+  claim every at in 0..@stages.size { @stages[at].mount == (old @stages)[at].mount }
+  claim every at in old @reaction.front..@stages.size {
+    if (old @stages)[at].mount is :bolted and (old @stages)[at].part is not none {
+      @stages[at].part == (old @stages)[at].part
+    }
+  }
+
+  claim if move is :scavenge
+      and old @reaction.status is :running
+      and old @spot < old @reaction.front
+      and (old @stages)[old @spot].part is some(part)
+      and part.life is :reusable
+      and ((old @hands)[0] is none or (old @hands)[1] is none) {
+    succeeds and (@hands[0] == some(part) or @hands[1] == some(part))
+  }
+
+  // **Repairs.** She can always fit what she holds in an empty stage that the reaction hasn't
+  // reached.
+  claim if move is :fit(hand)
+      and old @reaction.status is :running
+      and old @spot > old @reaction.front
+      and (old @stages)[old @spot].part is none
+      and (old @hands)[Int(hand)] is some(part) {
+    succeeds and @stages[@spot].part == some(part)
+  }
+
   if not @is_running() { fail Refusal.run_is_over }
   match move {
     :walk(direction) => @spot = layout.step(@stages, @spot, direction) else fail Refusal.no_way
