@@ -20,3 +20,7 @@ pub fn gap(missing: Part) -> Stage { Stage { mount: :gap(missing) } }
 pub fn hook(motion: Motion) -> Stage { Stage { mount: :hook(motion) } }
 
 pub fn Stage.is_empty_hook(self) -> Bool { @part is none and @mount is :hook(_) }
+
+pub fn Stage.missing_part(self) -> Part? {
+  if @mount is :gap(part) { part } else { none }
+}

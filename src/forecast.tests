@@ -1,0 +1,60 @@
+import ./machine { Stage, bolted, gap, hook }
+import ./samples { after, missing_skittle, needs_detour, two_fuses }
+
+test "a gap is a fault, with a countdown" {
+  forecast = Forecast.new(after(missing_skittle(), ">."))
+  expect forecast.faults == [Fault { at: 4, receives: :roll, delivers: :push }]
+  expect forecast.ticks_to_reach(4) == 8 and forecast.ticks_until_fired(1) == 3
+  expect forecast.ticks_to_crack() == 13
+}
+
+test "a detour adds to the countdown" {
+  expect Forecast.new(after(needs_detour(), "g>>.")).ticks_to_reach(4) == 4
+  expect Forecast.new(after(needs_detour(), "g>>1")).ticks_to_reach(4) == 14
+}
+
+test "the wrong part is still a fault, and so is a part that it would send the wrong motion" {
+  expect Forecast.new(after(two_fuses(), ">>g>>1")).faults.map(fault => fault.at) == [4, 5]
+}
+
+test "a candle can stand in for a fuse" {
+  fault = Forecast.new(Game.new(two_fuses())).faults[0]
+  expect Part.all.filter(part => fault.is_mended_by(part)) == [:fuse, :candle]
+}
+
+type Link = fitting(u8) | misfit(Part) | missing | free
+
+// Most links take what the one before delivers, so that the reaction gets somewhere.
+fn machine_of(links: [Link]) -> List<Stage> {
+  var stages: List<Stage> = [bolted(:marble)], motion = Motion.roll
+  for link in links {
+    choices = Part.all.filter(part => part.accepts == motion and part.life is not :fixture)
+    stage = match link {
+      :fitting(choice) => bolted(choices[choice % choices.size])
+      :misfit(part) => bolted(if part is :egg { :ramp } else { part })
+      :missing => gap(choices[0])
+      :free => hook(motion)
+    }
+
+    if stage.part is some(part) { motion = part.delivers }
+    stages.push(stage)
+  }
+
+  stages + [bolted(:egg)]
+}
+
+test "left alone, the machine does what the forecast says, on the very tick" (links: List<Link>) {
+  var game = Game.new(machine_of(links)), ticks = 0
+  forecast = Forecast.new(game)
+  while game.is_running() {
+    game.play(:wait)
+    ticks += 1
+  }
+
+  if forecast.faults.first() is some(fault) {
+    expect game.reaction.status is :jammed and game.reaction.front + 1 == fault.at
+    expect ticks == forecast.ticks_to_reach(fault.at)
+  } else {
+    expect game.reaction.status is :cracked and ticks == forecast.ticks_to_crack()
+  }
+}
