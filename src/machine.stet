@@ -24,3 +24,13 @@ pub fn Stage.is_empty_hook(self) -> Bool { @part is none and @mount is :hook(_) 
 pub fn Stage.missing_part(self) -> Part? {
   if @mount is :gap(part) { part } else { none }
 }
+
+// Whether she has fitted a part here that doesn't do what the machine was built to do.
+pub fn Stage.holds_misfit(self) -> Bool {
+  part = @part else return false
+  match @mount {
+    :bolted => false
+    :gap(missing) => part.accepts != missing.accepts or part.delivers != missing.delivers
+    :hook(motion) => part.accepts != motion or part.delivers != motion
+  }
+}

@@ -1,0 +1,41 @@
+import ./machine { Stage, bolted, gap }
+import ./samples { after, missing_skittle, needs_detour, two_fuses }
+
+fn plan_for(game: Game, margin: Int = 0) -> List<Move>? {
+  plan(game, Routes.new(game.stages), margin)
+}
+
+fn is_saved_by_plan(take game: Game) -> Bool {
+  for move in plan_for(game) else return false { game.play(move) }
+  while game.is_running() { game.play(:wait) }
+  game.reaction.status is :cracked
+}
+
+test "it scavenges, fetches spares and hangs detours" {
+  expect is_saved_by_plan(Game.new(each(missing_skittle(), two_fuses(), needs_detour())))
+}
+
+test "a whole machine needs no moves" {
+  expect plan_for(Game.new([bolted(:marble), bolted(:skittle), bolted(:egg)])) == some([])
+}
+
+test "there's no plan if the part can't be had, or not in time" {
+  expect plan_for(Game.new([bolted(:marble), gap(:skittle), bolted(:egg)])) is none
+  expect plan_for(after(missing_skittle(), "......")) is none
+  expect plan_for(after(missing_skittle(), "..........")) is none
+}
+
+test "a margin rules out a repair that's made at the last moment" {
+  expect plan_for(Game.new(missing_skittle()), margin: 1) is none
+}
+
+test "it takes out a wrong part, and puts down a useless one" {
+  slow: List<Stage> = [
+    Stage { ..bolted(:marble), spare: :boot },
+    Stage { ..bolted(:honey), spare: :mug },
+    Stage { ..bolted(:honey), spare: :skittle },
+    gap(:skittle),
+    bolted(:egg),
+  ]
+  expect is_saved_by_plan(after(slow, each("g>>>1", "g>g", "g>g>>2")))
+}
