@@ -1,0 +1,37 @@
+import ./machine { bolted }
+import ./samples { missing_skittle, move_of }
+import ./parts
+
+fn whole_with(part: parts.Part) -> List<Stage> {
+  var stages = missing_skittle()
+  stages[4] = bolted(part)
+  stages
+}
+
+fn moves(letters: Str) -> List<Move> { letters.char_list().map(move_of) }
+
+test "a working machine less a part, with a solution, is a puzzle" {
+  puzzle = Puzzle.checked(whole_with(:skittle), missing_skittle(), moves(">....t>>>1"))
+  expect puzzle?.fault_count() == 1
+}
+
+test "a solution that's too slow, or has a move that's refused, isn't accepted" {
+  solution = moves(each("", ">....t.>>>1", ">t>>>1"))
+  expect Puzzle.checked(whole_with(:skittle), missing_skittle(), solution) is none
+}
+
+test "nor is a machine that wasn't made from the whole one" {
+  whole = [
+    bolted(:marble),
+    bolted(:ramp),
+    bolted(:ramp),
+    bolted(:ramp),
+    bolted(:skittle),
+    bolted(:egg),
+  ]
+  expect Puzzle.checked(whole, missing_skittle(), moves(">....t>>>1")) is none
+}
+
+test "nor one whose original never worked" {
+  expect Puzzle.checked(missing_skittle(), missing_skittle(), moves(">....t>>>1")) is none
+}

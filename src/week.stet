@@ -1,0 +1,91 @@
+// A machine for each breakfast of the week, each larger and more faulty than the last.
+import random { Rng }
+import ./builder { Floors }
+import ./game { Game, Move }
+import ./layout { floor_width }
+import ./machine { Stage }
+import ./planner
+import ./puzzle { Puzzle }
+import ./routes { Routes }
+
+// `margin` is how many ticks she can have to spare at every repair. About `fallen` in every hundred
+// missing parts are lying on the floor, and the rest have to be scavenged.
+pub table Day | floors: Floors | hooks: Size | faults: Int | margin: Int | fallen: Int {
+  monday      | 3              | 0           | 3           | 3           | 35
+  tuesday     | 3              | 1           | 5           | 3           | 25
+  wednesday   | 4              | 2           | 7           | 2           | 20
+  thursday    | 5              | 2           | 9           | 2           | 15
+  friday      | 7              | 3           | 13          | 1           | 15
+  saturday    | 9              | 4           | 17          | 1           | 10
+  sunday      | 11             | 5           | 21          | 0           | 10
+}
+
+pub fn Day.title(self) -> Text { "{@name[..1].upper_ascii()}{@name[1..]}" }
+
+pub fn Day.next(self) -> Day? { Day.all.get(Int(self) + 1) }
+
+// The same day and seed always give the same machine.
+pub fn make_puzzle(day: Day, seed: Int) -> Puzzle {
+  var rng = random.stream(seed, Int(day))
+  loop {
+    puzzle = remove_parts(builder.build(day.floors, day.hooks, edit rng), day, edit rng)
+    if is_worth_playing(puzzle, day) { return puzzle }
+  }
+}
+
+// Takes out one part after another, and puts back any that leaves the planner with no plan.
+fn remove_parts(whole: [Stage], day: Day, edit rng: Rng) -> Puzzle {
+  routes = Routes.new(whole)
+  var stages = copy whole, solution = List<Move>(), removed = 0
+  var order = List.filled_by(whole.size, at => at)
+  rng.shuffle(edit order)
+  for at in order {
+    if removed == day.faults { break }
+    fewer = without_part(stages, at, day, edit rng) else continue
+    solution = planner.plan(Game.new(fewer), routes, day.margin) else continue
+    stages = fewer
+    removed += 1
+  }
+
+  Puzzle.checked(whole, stages, solution) else panic("the builder or the planner made a mistake")
+}
+
+// Returns none if there's no part to remove, or nowhere for it to fall.
+fn without_part(stages: [Stage], at: Size, day: Day, edit rng: Rng) -> List<Stage>? {
+  part = try stages[at].part
+  if part.life is :fixture { return none }
+  var fewer = copy stages
+  fewer[at] = Stage { ..stages[at], mount: :gap(part), part: none }
+
+  // A fuse can't be scavenged, so it always falls. A part never falls right beside its gap.
+  if part.life is :burns or rng.below(100) < day.fallen {
+    (from, to) = if rng.chance(0.5) {
+      (at + 3, at + 2 * floor_width)
+    } else {
+      (at - floor_width, at - 2)
+    }
+
+    if not builder.scatter(edit fewer, part, from, to, edit rng) { return none }
+  }
+
+  fewer
+}
+
+// It has all of the day's faults, and calls for scavenging, and for a detour if it has hooks.
+fn is_worth_playing(puzzle: Puzzle, day: Day) -> Bool {
+  puzzle.fault_count() == day.faults
+    and puzzle.solution.count(move => move is :scavenge) >= 2
+    and (day.hooks == 0 or not can_do_without_detours(puzzle.stages, day.margin))
+}
+
+fn can_do_without_detours(stages: [Stage], margin: Int) -> Bool {
+  bare = stages.map(stage => {
+    if stage.spare is some(part) and part.is_detour() {
+      Stage { ..stage, spare: none }
+    } else {
+      stage
+    }
+  })
+
+  planner.plan(Game.new(bare), Routes.new(bare), margin) is not none
+}

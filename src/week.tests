@@ -1,0 +1,38 @@
+import ./reaction
+
+// Plays the solution, and checks the rules from the outside at each tick.
+fn expect_solved(puzzle: Puzzle) {
+  var game = Game.new(puzzle.stages)
+  for move in puzzle.solution {
+    game.play(move)
+    expect inventory(game) == inventory(Game.new(puzzle.stages))
+  }
+
+  while game.is_running() { game.play(:wait) }
+  expect game.reaction.status is :cracked and game.reaction.front == game.stages.size - 1
+}
+
+fn inventory(game: Game) -> List<Int> {
+  places = game.stages.flat_map(stage => [stage.part, stage.spare]) + [game.hands[0], game.hands[1]]
+  places.filter_map(place => place.map(part => Int(part))).sorted()
+}
+
+test "each day's machine is broken, and its solution saves the egg" {
+  set_time_limit(120s)
+  day = each(Day.all)
+  puzzle = make_puzzle(day, each(1, 2))
+  expect puzzle.stages.size == day.floors * floor_width and puzzle.fault_count() == day.faults
+  expect reaction.run_untouched(puzzle.stages).status is :jammed
+  expect_solved(puzzle)
+}
+
+test "any seed makes a machine" (seed: Int) { expect_solved(make_puzzle(:tuesday, seed)) }
+
+test "a seed always makes the same machine, and another seed makes another" {
+  expect make_puzzle(:monday, 7).stages == make_puzzle(:monday, 7).stages
+  expect make_puzzle(:monday, 7).stages != make_puzzle(:monday, 8).stages
+}
+
+test "the week ends on Sunday" {
+  expect Day.monday.next() == :tuesday and Day.sunday.next() is none
+}
