@@ -3,6 +3,9 @@ import ./game { Game }
 import ./parts { Motion, Part }
 import ./reaction { hook_ticks }
 
+// How many faults ahead a player is expected to think.
+const faults_in_mind = 3
+
 // A stage that won't fire. It's going to get `receives`, and ought to deliver `delivers`.
 pub data Fault { at: Size, receives: Motion, delivers: Motion }
 
@@ -44,5 +47,12 @@ pub fn Forecast.ticks_to_reach(self, at: Size) -> Int { @arrivals[at] }
 pub fn Forecast.ticks_until_fired(self, at: Size) -> Int { @arrivals[at + 1] }
 
 pub fn Forecast.ticks_to_crack(self) -> Int { @arrivals[@arrivals.size - 1] }
+
+// Whether this part would mend one of the next few faults.
+pub fn Forecast.wants(self, part: Part) -> Bool {
+  @next_faults().any(fault => fault.is_mended_by(part))
+}
+
+pub fn Forecast.next_faults(self) -> [Fault] { @faults.first_items(faults_in_mind) }
 
 pub fn Forecast.fault_at(self, at: Size) -> Fault? { @faults.first_where(fault => fault.at == at) }

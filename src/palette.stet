@@ -3,6 +3,10 @@ import extra/tui { Color, Run, Style }
 import ./parts { Motion, Part }
 
 pub const plain = Style {}
+pub const strong = Style { bold: true }
+pub const faint = Style { color: :numbered(243) }
+pub const danger = Style { color: :numbered(196), bold: true }
+pub const good = Style { color: :numbered(40), bold: true }
 
 // Each motion has a shape as well as a color, so that the game can be played without colors.
 table motion_glyph(motion: Motion) -> Str {

@@ -1,13 +1,12 @@
 // Looks for a way to repair a machine in time, by a beam search over errands. It makes its moves in
 // a real Game, so a plan that it finds works. It may miss one that exists.
-import ./forecast { Fault, Forecast }
+import ./forecast { Forecast }
 import ./game { Game, Hand, Move }
 import ./parts { Part }
 import ./routes { Routes }
 
 // These keep the search to what a careful player would think of, as well as making it quick.
 const beam_width = 8
-const faults_in_mind = 3
 const sources_in_mind = 2
 
 // Roughly how many ticks an errand takes, for weighing work that's done against time that's left.
@@ -43,8 +42,6 @@ pub fn plan(game: Game, routes: Routes, margin: Int = 0) -> List<Move>? {
   none
 }
 
-fn Attempt.next_faults(self) -> [Fault] { @forecast.faults.first_items(faults_in_mind) }
-
 fn Attempt.promise(self) -> Int {
   useful = @game.hands.count(held => held is some(part) and @use_for(part) is not none)
   @forecast.ticks_to_crack() + errand_ticks * (useful - 2 * @forecast.faults.size)
@@ -52,11 +49,11 @@ fn Attempt.promise(self) -> Int {
 
 // The first stage where this part would help.
 fn Attempt.use_for(self, part: Part) -> Size? {
-  @next_faults().first_where(fault => fault.is_mended_by(part))?.at else @hook_for(part)
+  @forecast.next_faults().first_where(fault => fault.is_mended_by(part))?.at else @hook_for(part)
 }
 
 fn Attempt.hook_for(self, part: Part) -> Size? {
-  last_fault = try @next_faults().last()
+  last_fault = try @forecast.next_faults().last()
   if not part.is_detour() { return none }
   for at in @game.reaction.front + 1..last_fault.at {
     stage = @game.stages[at]

@@ -79,6 +79,6 @@ candle
     █     |    █     |    ▆     |    ▲     |    ^     |    ▲     |          |          |
   ╰▄█▄╯───|  ╰▄█▄╯───|  ╰▄█▄╯───|  ╰▄█▄╯───|  ╰▄▆▄╯───|  ╰▄▄▄╯───|  ╰▄▲▄╯**─|  ╰...╯...|
 egg
-━━█ ▗█▖   | ━━█▗█▖   |  ━━▗▞▖   |  ▗▛   ▜▖ |  ▗▛   ▜▖ |
-    ▜█▛   |    ▜█▛   |    ▜▚▛   |  ▝▙ @ ▟▘ |   ▄▟@▙▄  |
-━━╲______╱|━━╲______╱|━━╲______╱|━━╲______╱|━━╲▀▀▀▀▀▀╱|
+━█ ▄██▄   |━━█▄██▄   |━━█▄█▞▄   | ▄█▘  ▝█▄ | ▄█▘  ▝█▄ |
+   ▀██▀   |   ▀██▀   |   ▀▚█▀   | ▀▙ @  ▟▀ |   ▄@@▄   |
+━╲_______╱|━╲_______╱|━╲_______╱|━╲_______╱|━╲▀▀▀▀▀▀▀╱|
