@@ -6,7 +6,7 @@ import io
 import screen_io { ScreenIo }
 import terminal
 import extra/term_ui as ui
-import ./game { Game }
+import ./app { App }
 import ./view
 import ./week
 
@@ -17,11 +17,10 @@ data Options is cli.Cli {}
 const time_to_stop = 5s
 
 // Takes over the terminal, runs the view until it ends, and then puts the terminal back.
-fn run_on_screen() -> ui.Ending {
-  var game = Game.new(week.make_puzzle(:monday, Random.below(100_000)).stages)
+fn run_on_screen(edit app: App) -> ui.Ending {
   (ending, received) = terminal.full_screen(time_to_stop, screen => with ScreenIo = screen.io() {
-    ui.run(edit game, (edit draft, edit provider) => with ui.View = edit provider {
-      view.show(draft)
+    ui.run(edit app, (edit draft, edit provider) => with ui.View = edit provider {
+      view.show(edit draft)
     })
   })
 
@@ -32,7 +31,8 @@ fn run_on_screen() -> ui.Ending {
 
 fn main() -> u8 {
   _ = cli.read<Options>("ahead-of-the-egg") catch e { return cli.report(e) }
-  ending = run_on_screen() catch e {
+  var app = App.new(week.make_puzzle(:monday, Random.below(100_000)))
+  ending = run_on_screen(edit app) catch e {
     return io.report(1, "ahead-of-the-egg: can't use the terminal: {e}")
   }
 

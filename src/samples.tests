@@ -1,6 +1,7 @@
 // Small machines and moves that several modules' tests share.
 import ./game { Game, Move }
 import ./machine { Stage, bolted, gap, hook }
+import ./puzzle { Puzzle }
 
 // Each letter is a move: < > ^ v walk, t takes, g grabs from the floor, 1 and 2 fit, ! and @ drop,
 // and a dot waits.
@@ -59,4 +60,13 @@ pub fn two_fuses() -> List<Stage> {
     bolted(:kettle),
     bolted(:egg),
   ]
+}
+
+// The solution is in the letters of `move_of`.
+pub fn puzzle_of(stages: List<Stage>, solution: Str) -> Puzzle {
+  whole = stages.map(stage => {
+    if stage.missing_part() is some(part) { Stage { ..stage, mount: :bolted, part } } else { stage }
+  })
+
+  Puzzle.checked(whole, stages, solution.char_list().map(move_of)) else panic("it can't be played")
 }

@@ -1,0 +1,38 @@
+// Works out which move the player means by a key that does several things.
+import ./forecast { Forecast }
+import ./game { Game, Hand, Move }
+import ./parts
+
+// A hand's key fits its part if the stage is open, and otherwise puts it down.
+pub fn hand_move(game: Game, hand: Hand) -> Move {
+  if is_open(game) { :fit(hand) } else { :drop(hand) }
+}
+
+// The move that makes the most sense where she stands. It never fits a part that won't work. If
+// there's nothing to do, it's a move that will be refused, and the refusal says why.
+pub fn natural_move(game: Game) -> Move {
+  forecast = Forecast.new(game)
+  if hand_to_fit(game, forecast) is some(hand) { return :fit(hand) }
+  spare = game.here().spare else return :scavenge
+  prefers_stage = game.why_stuck(game.spot) is none
+    and game.here().part is some(part)
+    and forecast.wants(part)
+    and not forecast.wants(spare)
+  if prefers_stage { :scavenge } else { :pick_up }
+}
+
+// If both parts would work, a detour is kept for a hook.
+fn hand_to_fit(game: Game, forecast: Forecast) -> Hand? {
+  if not is_open(game) { return none }
+  working = Hand.all.filter(
+    hand => game.held(hand) is some(part) and match game.here().mount {
+      :hook(motion) => part == parts.detour_for(motion)
+      else => forecast.fault_at(game.spot) is some(fault) and fault.is_mended_by(part)
+    }
+  )
+  working.min_by(hand => game.held(hand)?.is_detour() == true)
+}
+
+fn is_open(game: Game) -> Bool {
+  game.here().part is none and not game.reaction.has_reached(game.spot)
+}

@@ -1,0 +1,19 @@
+import ./samples { after, missing_skittle, needs_detour, two_fuses }
+
+test "it fits whichever part works, and no other" {
+  expect natural_move(after(two_fuses(), ">>g<g>>>")) == :fit(:second)
+  expect natural_move(after(needs_detour(), "g>>")) == :fit(:first)
+  expect natural_move(after(two_fuses(), ">>g>>")) == :scavenge
+}
+
+test "it picks up a spare, unless the part above it is the one that's wanted" {
+  var stages = missing_skittle()
+  stages[1].spare = :boot
+  expect natural_move(after(stages, ">")) == :pick_up
+  expect natural_move(after(stages, ">....")) == :scavenge
+}
+
+test "a hand's key fits any part in an open stage, and drops it elsewhere" {
+  expect hand_move(after(two_fuses(), ">>g>>"), :first) == :fit(:first)
+  expect hand_move(after(two_fuses(), ">>g"), :first) == :drop(:first)
+}
