@@ -5,7 +5,7 @@ import ./parts
 
 // A hand's key fits its part if the stage is open, and otherwise puts it down.
 pub fn hand_move(game: Game, hand: Hand) -> Move {
-  if is_open(game) { :fit(hand) } else { :drop(hand) }
+  if game.is_open_here() { :fit(hand) } else { :drop(hand) }
 }
 
 // The move that makes the most sense where she stands. It never fits a part that won't work. If
@@ -23,7 +23,7 @@ pub fn natural_move(game: Game) -> Move {
 
 // If both parts would work, a detour is kept for a hook.
 fn hand_to_fit(game: Game, forecast: Forecast) -> Hand? {
-  if not is_open(game) { return none }
+  if not game.is_open_here() { return none }
   working = Hand.all.filter(
     hand => game.held(hand) is some(part) and match game.here().mount {
       :hook(motion) => part == parts.detour_for(motion)
@@ -31,8 +31,4 @@ fn hand_to_fit(game: Game, forecast: Forecast) -> Hand? {
     }
   )
   working.min_by(hand => game.held(hand)?.is_detour() == true)
-}
-
-fn is_open(game: Game) -> Bool {
-  game.here().part is none and not game.reaction.has_reached(game.spot)
 }

@@ -47,6 +47,9 @@ pub fn Game.is_running(self) -> Bool { @reaction.status is :running }
 
 pub fn Game.here(self) -> Stage { @stages[@spot] }
 
+// Whether a part could be fitted where she stands.
+pub fn Game.is_open_here(self) -> Bool { @here().part is none and not @reaction.has_reached(@spot) }
+
 pub fn Game.held(self, hand: Hand) -> Part? { @hands[Int(hand)] }
 
 pub fn Game.free_hand(self) -> Hand? {

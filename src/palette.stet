@@ -7,6 +7,10 @@ pub const strong = Style { bold: true }
 pub const faint = Style { color: :numbered(243) }
 pub const danger = Style { color: :numbered(196), bold: true }
 pub const good = Style { color: :numbered(40), bold: true }
+pub const hook_style = Style { color: :numbered(44) }
+pub const inventor_style = Style { color: :numbered(213), bold: true }
+
+pub fn run(text: Str, style: Style) -> Run { Run { text, style } }
 
 // Each motion has a shape as well as a color, so that the game can be played without colors.
 table motion_glyph(motion: Motion) -> Str {

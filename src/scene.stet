@@ -3,13 +3,13 @@ import extra/tui { Frame, Run, Style }
 import ./forecast { Forecast }
 import ./game { Game }
 import ./layout { column_of, floor_of, floor_width, runs_leftward }
-import ./palette { danger, faint, good, mark, plain, strong }
+import ./palette { danger, faint, good, hook_style, inventor_style, mark, plain, run, strong }
 import ./parts { Motion, Part }
 import ./sprites { Pose }
 
 // A column between two stages holds the arrow that joins them.
 const stage_width = sprites.width + 1
-const building_width = floor_width * stage_width
+pub const building_width = floor_width * stage_width
 
 // The rows of a floor, below its pictures.
 const shelf_row = sprites.height
@@ -19,8 +19,6 @@ const floor_height = catwalk_row + 1
 
 const catwalk_style = Style { color: :numbered(240) }
 const ladder_style = Style { color: :numbered(66) }
-const hook_style = Style { color: :numbered(44) }
-const inventor_style = Style { color: :numbered(213), bold: true }
 
 // Keeps `focus` in the middle of the frame, as far as the building's edges allow.
 pub fn draw(edit frame: Frame, game: Game, focus: Size) {
@@ -78,7 +76,7 @@ fn draw_stage(edit frame: Frame, x: Int, y: Int, game: Game, forecast: Forecast,
   is_mirrored = runs_leftward(floor_of(at))
   fault = forecast.fault_at(at)
   countdown = "in {forecast.ticks_to_reach(at)}"
-  var label: List<Run> = [Run { text: "─".repeat(sprites.width), style: faint }]
+  var label: List<Run> = [run("─".repeat(sprites.width), faint)]
 
   if stage.part is some(part) {
     pose = pose_of(game, at, part)
@@ -137,9 +135,9 @@ fn shelf(accepts: Motion, name: Str, delivers: Motion, style: Style) -> List<Run
   room = name_width - name.size
   [
     mark(accepts),
-    Run { text: "─".repeat(room / 2), style: faint },
-    Run { text: name, style },
-    Run { text: "─".repeat(room - room / 2), style: faint },
+    run("─".repeat(room / 2), faint),
+    run(name, style),
+    run("─".repeat(room - room / 2), faint),
     mark(delivers),
   ]
 }

@@ -1,16 +1,52 @@
 // What the screen shows, and what each key does.
 import extra/term_ui as ui
-import extra/tui { Key }
+import extra/tui { Key, Run, Style }
 import ./app { App }
 import ./controls
+import ./forecast { Forecast }
+import ./hud
 import ./layout { Direction }
+import ./palette { danger, faint, plain, run, strong }
 import ./scene
+import ./words
 
 // This runs again after every key or timer, so it changes the state only inside a handler.
 pub fn show(edit app: App) {
-  ui.canvas((edit frame) => scene.draw(edit frame, app.game(), app.game().spot))
+  game = app.game()
+  forecast = Forecast.new(game)
+  line([run("Ahead of the Egg", strong), run("   tick {app.history.tick()}", faint)])
+  line(hud.overview(game, forecast))
+  ui.canvas((edit frame) => scene.draw(edit frame, game, game.spot))
+  line(hud.next_faults(game, forecast))
+  line(hud.hands(game) + hud.offers(game))
+  line([message(app, forecast)])
+  line(hud.keys([
+    ("←↑↓→", "walk"),
+    ("Space", "take/fit"),
+    (".", "wait"),
+    ("u", "rewind"),
+    ("q", "quit"),
+  ]))
   playing_keys(edit app)
   if is_typed('q') { ui.quit() }
+}
+
+// On a wide screen the lines stay with the building, which is in the middle.
+fn line(take runs: List<Run>) {
+  ui.canvas(height: :fixed(1), (edit frame) => {
+    frame.put_row(max((frame.columns - scene.building_width) / 2, 0), 0, runs)
+  })
+}
+
+fn message(app: App, forecast: Forecast) -> Run {
+  game = app.game()
+  if app.refusal is some(reason) {
+    run(words.refusal(reason, game), Style { color: :yellow })
+  } else if game.reaction.status is :jammed {
+    run("Jammed! {words.jam(game)}", danger)
+  } else {
+    run(words.stage_here(game, forecast), plain)
+  }
 }
 
 table walking_keys(direction: Direction) -> (Key, Char) {

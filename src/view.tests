@@ -44,3 +44,24 @@ test "u rewinds a tick, even after a jam, and r starts again" {
   expect player.press("uu").contains("in 2")
   expect player.press("ru").contains("in 10")
 }
+
+test "the lines say what's needed, what she holds and what Space would do" {
+  var player = Player()
+  screen = player.press("d....")
+  expect screen.contains("Needs  ●skittle■ in 5") and screen.contains("Space: take the skittle")
+  expect screen.contains("·Ö■─×0")
+  expect player.press(" ").contains("1 ●skittle■    2 empty")
+}
+
+test "a refusal is explained, until her next move" {
+  var player = Player()
+  expect player.press("d ").contains("can't be taken until it has fired")
+  expect player.press(".")
+    .contains("The skittle stage takes a marble and gives a push, in 2 ticks.")
+}
+
+test "a jam is explained" {
+  var player = Player()
+  expect player.press(".".repeat(10))
+    .contains("Jammed! The reaction died in the gap for the skittle.")
+}

@@ -1,0 +1,15 @@
+import ./samples { after, needs_detour, two_fuses }
+
+fn said_at(game: Game) -> Text { stage_here(game, Forecast.new(game)) }
+
+test "a gap and a hook say what they're for" {
+  expect said_at(after(two_fuses(), ">>>>"))
+    == "This gap needs a part that takes heat and gives heat."
+  expect said_at(after(needs_detour(), ">>")).ends_with("The tortoise would buy 10 ticks here.")
+}
+
+test "the wrong part is pointed out, before and after it jams the machine" {
+  complaint = "The boot stage needs a pull, but gets heat."
+  expect said_at(after(two_fuses(), ">>g>>1")) == complaint
+  expect jam(after(two_fuses(), ">>g>>1....")) == complaint
+}
