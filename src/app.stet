@@ -1,11 +1,19 @@
 // The state of the interface, and what the player can do to it. It knows nothing of keys or cells.
+import ./forecast { Forecast }
 import ./game { Game, Move, Refusal }
 import ./history { History }
 import ./puzzle { Puzzle }
 
+pub type Phase =
+  | playing       // This goes on after a jam, so that she can rewind.
+  | cracked       // A moment to enjoy the egg, before the replay.
+  | replay(Size)  // It's showing this tick.
+  | served
+
 pub type App {
   pub readonly puzzle: Puzzle,
   pub readonly history: History,
+  pub readonly phase: Phase = :playing,
   pub readonly refusal: Refusal? = none,  // Why the last thing that she tried didn't happen.
 }
 
@@ -13,11 +21,44 @@ pub fn App.new(take puzzle: Puzzle) -> App {
   App { history: History.new(Game.new(puzzle.stages)), puzzle }
 }
 
-pub fn App.game(self) -> read Game { @history.now }
+pub fn App.shown_tick(self) -> Size {
+  if @phase is :replay(tick) { tick } else { @history.tick() }
+}
+
+pub fn App.game(self) -> read Game { @history.at(@shown_tick()) }
 
 pub fn App.play(edit self, move: Move) {
   @refusal = none
   @history.play(move) catch refusal { @refusal = refusal }
+  if @history.now.reaction.status is :cracked { @phase = :cracked }
+}
+
+pub fn App.can_stand_back(self) -> Bool {
+  @history.now.is_running() and Forecast.new(@history.now).faults.is_empty()
+}
+
+// Once nothing is left to repair, she waits for the egg, and the player goes straight to the
+// replay.
+pub fn App.stand_back(edit self) {
+  if not @can_stand_back() { return }
+  while @history.now.is_running() { @play(:wait) }
+  @start_replay()
+}
+
+pub fn App.start_replay(edit self) {
+  if not @history.now.is_running() { @phase = :replay(0) }
+}
+
+pub fn App.advance_replay(edit self) {
+  if @phase is :replay(tick) and tick < @history.tick() {
+    @phase = :replay(tick + 1)
+  } else {
+    @end_replay()
+  }
+}
+
+pub fn App.end_replay(edit self) {
+  @phase = if @history.now.reaction.status is :cracked { :served } else { :playing }
 }
 
 pub fn App.rewind(edit self) {
@@ -28,5 +69,6 @@ pub fn App.restart(edit self) { @rewind_to(0) }
 
 fn App.rewind_to(edit self, tick: Size) {
   @history.rewind_to(tick)
+  @phase = :playing
   @refusal = none
 }

@@ -75,7 +75,8 @@ fn draw_stage(edit frame: Frame, x: Int, y: Int, game: Game, forecast: Forecast,
   stage = game.stages[at]
   is_mirrored = runs_leftward(floor_of(at))
   fault = forecast.fault_at(at)
-  countdown = "in {forecast.ticks_to_reach(at)}"
+  ticks = forecast.ticks_to_reach(at)
+  countdown = if ticks == 0 { "JAM!" } else { "in {ticks}" }
   var label: List<Run> = [run("─".repeat(sprites.width), faint)]
 
   if stage.part is some(part) {

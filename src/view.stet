@@ -6,29 +6,40 @@ import ./controls
 import ./forecast { Forecast }
 import ./hud
 import ./layout { Direction }
-import ./palette { danger, faint, plain, run, strong }
+import ./palette { danger, faint, good, plain, run, strong }
+import ./report { Report }
 import ./scene
 import ./words
 
+const replay_tick = 160ms
+
+// How long the marble and the egg stay on the screen, at the ends of a replay.
+const pause = 1200ms
+
 // This runs again after every key or timer, so it changes the state only inside a handler.
 pub fn show(edit app: App) {
+  draw(app)
+  if is_typed('q') { ui.quit() }
+  match app.phase {
+    :playing => playing_keys(edit app)
+    :cracked => if ui.after("cracked", pause) or ui.is_pressed(:enter) { app.start_replay() }
+    :replay(tick) => run_replay(edit app, tick)
+    :served => breakfast(edit app)
+  }
+}
+
+fn draw(app: App) {
   game = app.game()
   forecast = Forecast.new(game)
-  line([run("Ahead of the Egg", strong), run("   tick {app.history.tick()}", faint)])
+  is_playing = app.phase is :playing
+  focus = if is_playing and game.is_running() { game.spot } else { game.reaction.front }
+  line([run("Ahead of the Egg", strong), run("   tick {app.shown_tick()}", faint)])
   line(hud.overview(game, forecast))
-  ui.canvas((edit frame) => scene.draw(edit frame, game, game.spot))
+  ui.canvas((edit frame) => scene.draw(edit frame, game, focus))
   line(hud.next_faults(game, forecast))
-  line(hud.hands(game) + hud.offers(game))
+  line(if is_playing { hud.hands(game) + hud.offers(game) } else { hud.hands(game) })
   line([message(app, forecast)])
-  line(hud.keys([
-    ("←↑↓→", "walk"),
-    ("Space", "take/fit"),
-    (".", "wait"),
-    ("u", "rewind"),
-    ("q", "quit"),
-  ]))
-  playing_keys(edit app)
-  if is_typed('q') { ui.quit() }
+  line(hud.keys(key_help(app)))
 }
 
 // On a wide screen the lines stay with the building, which is in the middle.
@@ -40,13 +51,55 @@ fn line(take runs: List<Run>) {
 
 fn message(app: App, forecast: Forecast) -> Run {
   game = app.game()
-  if app.refusal is some(reason) {
-    run(words.refusal(reason, game), Style { color: :yellow })
-  } else if game.reaction.status is :jammed {
+  if game.reaction.status is :jammed {
     run("Jammed! {words.jam(game)}", danger)
+  } else if game.reaction.status is :cracked {
+    run("Crack! The egg is in the pan.", good)
+  } else if app.phase is :replay(_) {
+    run("▶ Replay, from the marble on", strong)
+  } else if app.refusal is some(reason) {
+    run(words.refusal(reason, game), Style { color: :yellow })
+  } else if app.can_stand_back() {
+    run("Every link is sound. Press Enter to stand back and watch.", good)
   } else {
     run(words.stage_here(game, forecast), plain)
   }
+}
+
+fn key_help(app: App) -> List<(Str, Str)> {
+  match app.phase {
+    :playing if app.game().is_running() => {
+      [("←↑↓→", "walk"), ("Space", "take/fit"), (".", "wait"), ("u", "rewind"), ("q", "quit")]
+    }
+    :playing => [("u", "rewind"), ("r", "start again"), ("p", "replay"), ("q", "quit")]
+    :cracked | :replay(_) => [("Enter", "skip"), ("q", "quit")]
+    :served => []
+  }
+}
+
+fn run_replay(edit app: App, tick: Size) {
+  is_at_an_end = tick == 0 or tick == app.history.tick()
+  is_due = if is_at_an_end {
+    ui.after("hold {tick}", pause)
+  } else {
+    ui.every("replay", replay_tick)
+  }
+
+  if is_due { app.advance_replay() }
+  if ui.is_pressed(:enter) or ui.is_pressed(:escape) { app.end_replay() }
+}
+
+fn breakfast(edit app: App) {
+  ui.dialog("served", "Breakfast is served", width: :fixed(56), () => {
+    for row in report.fried_egg() { ui.styled_text(row, wraps: false, align: :center) }
+    ui.label("")
+    for text in Report.new(app.history).lines() { ui.label(text, align: :center) }
+    ui.label("")
+    ui.styled_text(hud.keys([("p", "replay"), ("r", "play again"), ("q", "quit")]), align: :center)
+    if is_typed('p') { app.start_replay() }
+    if is_typed('r') { app.restart() }
+    if is_typed('q') { ui.quit() }
+  })
 }
 
 table walking_keys(direction: Direction) -> (Key, Char) {
@@ -70,6 +123,8 @@ fn playing_keys(edit app: App) {
   if is_typed('.') { app.play(:wait) }
   if is_typed('u') or ui.is_pressed(:backspace) { app.rewind() }
   if is_typed('r') { app.restart() }
+  if is_typed('p') { app.start_replay() }
+  if ui.is_pressed(:enter) { app.stand_back() }
 }
 
 fn is_typed(char: Char) -> Bool { ui.is_pressed(:char(char)) }

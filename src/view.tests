@@ -1,4 +1,5 @@
 // A Session runs the view with no terminal.
+import ./game { Game }
 import ./samples { missing_skittle, puzzle_of }
 
 const right = "\x1b[C"
@@ -64,4 +65,52 @@ test "a jam is explained" {
   var player = Player()
   expect player.press(".".repeat(10))
     .contains("Jammed! The reaction died in the gap for the skittle.")
+}
+
+const winning_keys = "d.... ddd "
+
+fn Player.wait(edit self, time: Duration) -> Text {
+  @session.advance(time)
+  @screen()
+}
+
+test "a finished run is replayed tick by tick from marble to egg, and then served" {
+  var player = Player(), played: List<Game> = [player.app.game()]
+  for key in "{winning_keys}.....".chars {
+    _ = player.press("{key}")
+    played.push(player.app.game())
+  }
+
+  expect player.screen().contains("Crack!")
+  expect player.wait(pause).contains("Replay")
+  for tick, game in played {
+    expect player.app.game() == game and player.screen().contains("tick {tick}")
+    _ = player.wait(if tick == 0 or tick == 15 { pause } else { replay_tick })
+  }
+
+  expect player.screen().contains("Breakfast is served") and player.screen().contains("1 repair")
+}
+
+test "Enter lets the machine run only once it's sound" {
+  var player = Player()
+  expect player.press("\r").contains("in 10")
+  expect player.press(winning_keys).contains("Every link is sound")
+  expect player.press("\r").contains("Replay") and player.app.history.tick() == 15
+  expect player.press("\r").contains("Breakfast is served")
+  expect player.press("r").contains("in 10")
+}
+
+test "no key changes a run while it's replayed" {
+  var player = Player()
+  _ = player.press("{winning_keys}\r")
+  before = player.app.history.now
+  _ = player.press("ad tg12.urn")
+  expect player.app.history.now == before and player.app.phase == :replay(0)
+}
+
+test "a jam can be replayed too, but a run that's still going can't" {
+  var player = Player()
+  expect not player.press(".p").contains("Replay")
+  expect player.press("{".".repeat(9)}p").contains("Replay")
+  expect player.press("\r").contains("Jammed!")
 }

@@ -17,7 +17,7 @@ fn job(accepts: Motion, delivers: Motion) -> Text {
 
 pub fn refusal(reason: Refusal, game: Game) -> Str {
   match reason {
-    :run_is_over => "The machine has stopped. Press u to rewind, or r to start again."
+    :run_is_over => "The machine has stopped."
     :no_way => "She can't go that way. Only a ladder leads to another floor."
     :nothing_there if game.is_open_here() and game.hands.any(held => held is not none) => {
       "Nothing that she holds would work here. Press 1 or 2 to fit a part anyway."
