@@ -3,6 +3,7 @@ import ./forecast { Forecast }
 import ./game { Game, Move, Refusal }
 import ./history { History }
 import ./puzzle { Puzzle }
+import ./week { Day, Seed }
 
 pub type Phase =
   | playing       // This goes on after a jam, so that she can rewind.
@@ -10,16 +11,34 @@ pub type Phase =
   | replay(Size)  // It's showing this tick.
   | served
 
+// What she's asked to confirm in the middle of a run, since these keys are close to the others.
+pub type Leaving = quit | restart | another_machine
+
 pub type App {
+  pub readonly day: Day,
+  pub readonly seed: Seed,
   pub readonly puzzle: Puzzle,
   pub readonly history: History,
   pub readonly phase: Phase = :playing,
+  pub question: Leaving? = none,
   pub readonly refusal: Refusal? = none,  // Why the last thing that she tried didn't happen.
 }
 
-pub fn App.new(take puzzle: Puzzle) -> App {
-  App { history: History.new(Game.new(puzzle.stages)), puzzle }
+pub fn App.new(day: Day, seed: Seed) -> App { App.of(day, seed, week.make_puzzle(day, seed)) }
+
+pub fn App.of(day: Day, seed: Seed, take puzzle: Puzzle) -> App {
+  App { day, seed, history: History.new(Game.new(puzzle.stages)), puzzle }
 }
+
+// After Sunday, another week begins.
+pub fn App.next_day(edit self) {
+  self = if @day.next() is some(day) { App.new(day, @seed) } else { App.new(:monday, @seed +% 1) }
+}
+
+// Whether there's a run under way, which the player would be sorry to lose.
+pub fn App.is_mid_run(self) -> Bool { @phase is :playing and @history.tick() > 0 }
+
+pub fn App.another_machine(edit self) { self = App.new(@day, @seed +% 1) }
 
 pub fn App.shown_tick(self) -> Size {
   if @phase is :replay(tick) { tick } else { @history.tick() }

@@ -8,10 +8,18 @@ import terminal
 import extra/term_ui as ui
 import ./app { App }
 import ./view
-import ./week
+import ./week { Day, Seed }
 
 // Repair a breakfast machine while it runs.
-data Options is cli.Cli {}
+data Options {
+  day: Day = :monday,  // the machine to start with; they grow through the week
+  seed: Seed?,         // the number at the top of the screen, to play the same machines again
+}
+
+Options is cli.Cli { day as "--day", seed as "--seed" }
+
+// A fresh seed is kept short, so that it's easy to pass on.
+const fresh_seeds = 100_000
 
 // How long the program has to finish after a signal such as SIGTERM.
 const time_to_stop = 5s
@@ -30,8 +38,8 @@ fn run_on_screen(edit app: App) -> ui.Ending {
 }
 
 fn main() -> u8 {
-  _ = cli.read<Options>("ahead-of-the-egg") catch e { return cli.report(e) }
-  var app = App.new(week.make_puzzle(:monday, Random.below(100_000)))
+  options = cli.read<Options>("ahead-of-the-egg") catch e { return cli.report(e) }
+  var app = App.new(options.day, options.seed else Seed(Random.below(fresh_seeds)))
   ending = run_on_screen(edit app) catch e {
     return io.report(1, "ahead-of-the-egg: can't use the terminal: {e}")
   }

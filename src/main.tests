@@ -35,3 +35,16 @@ test "it says so if there's no terminal" {
   Terminal.attached = false
   expect main() == 1 and Log.lines.any(line => line.contains("can't use the terminal"))
 }
+
+test "the day and the seed can be chosen" {
+  run_as_written()
+  Env.arguments = ["--day", "wednesday", "--seed", "42"]
+  Stdin.after(1s, "q")
+  expect main() == 0 and Stdout.out.contains("Wednesday") and Stdout.out.contains("seed 42")
+}
+
+test "a day or a seed that doesn't exist is refused" {
+  run_as_written()
+  Env.arguments = each(["--day", "someday"], ["--seed", "-1"], ["--seed", "4294967296"])
+  expect main() == 2 and Stdout.out.is_empty()
+}

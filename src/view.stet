@@ -1,7 +1,7 @@
 // What the screen shows, and what each key does.
 import extra/term_ui as ui
 import extra/tui { Key, Run, Style }
-import ./app { App }
+import ./app { App, Leaving }
 import ./controls
 import ./forecast { Forecast }
 import ./hud
@@ -19,7 +19,8 @@ const pause = 1200ms
 // This runs again after every key or timer, so it changes the state only inside a handler.
 pub fn show(edit app: App) {
   draw(app)
-  if is_typed('q') { ui.quit() }
+  if app.question is some(leaving) { return confirm(edit app, leaving) }
+  if is_typed('q') { ask(edit app, :quit) }
   match app.phase {
     :playing => playing_keys(edit app)
     :cracked => if ui.after("cracked", pause) or ui.is_pressed(:enter) { app.start_replay() }
@@ -33,7 +34,11 @@ fn draw(app: App) {
   forecast = Forecast.new(game)
   is_playing = app.phase is :playing
   focus = if is_playing and game.is_running() { game.spot } else { game.reaction.front }
-  line([run("Ahead of the Egg", strong), run("   tick {app.shown_tick()}", faint)])
+  line([
+    run("Ahead of the Egg   ", strong),
+    run("{app.day.title()}'s breakfast", plain),
+    run("   seed {app.seed}   tick {app.shown_tick()}", faint),
+  ])
   line(hud.overview(game, forecast))
   ui.canvas((edit frame) => scene.draw(edit frame, game, focus))
   line(hud.next_faults(game, forecast))
@@ -71,7 +76,13 @@ fn key_help(app: App) -> List<(Str, Str)> {
     :playing if app.game().is_running() => {
       [("←↑↓→", "walk"), ("Space", "take/fit"), (".", "wait"), ("u", "rewind"), ("q", "quit")]
     }
-    :playing => [("u", "rewind"), ("r", "start again"), ("p", "replay"), ("q", "quit")]
+    :playing => [
+      ("u", "rewind"),
+      ("r", "start again"),
+      ("n", "new machine"),
+      ("p", "replay"),
+      ("q", "quit"),
+    ]
     :cracked | :replay(_) => [("Enter", "skip"), ("q", "quit")]
     :served => []
   }
@@ -95,11 +106,41 @@ fn breakfast(edit app: App) {
     ui.label("")
     for text in Report.new(app.history).lines() { ui.label(text, align: :center) }
     ui.label("")
-    ui.styled_text(hud.keys([("p", "replay"), ("r", "play again"), ("q", "quit")]), align: :center)
+    next = app.day.next()?.title() else "A new week"
+    keys = hud.keys([("n", next), ("p", "replay"), ("r", "play again"), ("q", "quit")])
+    ui.styled_text(keys, align: :center)
+    if is_typed('n') { app.next_day() }
     if is_typed('p') { app.start_replay() }
     if is_typed('r') { app.restart() }
     if is_typed('q') { ui.quit() }
   })
+}
+
+fn ask(edit app: App, leaving: Leaving) {
+  if app.is_mid_run() { app.question = leaving } else { leave(edit app, leaving) }
+}
+
+table question_for(leaving: Leaving) -> Str {
+  :quit            => "Quit, and give up on this egg?"
+  :restart         => "Start this machine again?"
+  :another_machine => "Give up on this machine, and try another?"
+}
+
+fn confirm(edit app: App, leaving: Leaving) {
+  ui.dialog("confirm", question_for(leaving), () => {
+    ui.styled_text(hud.keys([("y", "yes"), ("n", "no")]), align: :center)
+    if is_typed('n') or ui.is_pressed(:escape) { app.question = none }
+    if is_typed('y') { leave(edit app, leaving) }
+  })
+}
+
+fn leave(edit app: App, leaving: Leaving) {
+  app.question = none
+  match leaving {
+    :quit => ui.quit()
+    :restart => app.restart()
+    :another_machine => app.another_machine()
+  }
 }
 
 table walking_keys(direction: Direction) -> (Key, Char) {
@@ -122,7 +163,8 @@ fn playing_keys(edit app: App) {
   if is_typed('g') { app.play(:pick_up) }
   if is_typed('.') { app.play(:wait) }
   if is_typed('u') or ui.is_pressed(:backspace) { app.rewind() }
-  if is_typed('r') { app.restart() }
+  if is_typed('r') { ask(edit app, :restart) }
+  if is_typed('n') { ask(edit app, :another_machine) }
   if is_typed('p') { app.start_replay() }
   if ui.is_pressed(:enter) { app.stand_back() }
 }

@@ -9,7 +9,7 @@ type Player { app: App, session: ui.Session }
 // Her machine is saved by ">....t>>>1".
 fn Player.new() -> Player {
   Player {
-    app: App.new(puzzle_of(missing_skittle(), ">....t>>>1")),
+    app: App.of(:monday, 1, puzzle_of(missing_skittle(), ">....t>>>1")),
     session: ui.Session.new((80, 24)),
   }
 }
@@ -43,7 +43,7 @@ test "u rewinds a tick, even after a jam, and r starts again" {
   _ = player.press(".".repeat(12))
   expect player.app.game().reaction.status is :jammed
   expect player.press("uu").contains("in 2")
-  expect player.press("ru").contains("in 10")
+  expect player.press("ryu").contains("in 10")
 }
 
 test "the lines say what's needed, what she holds and what Space would do" {
@@ -113,4 +113,25 @@ test "a jam can be replayed too, but a run that's still going can't" {
   expect not player.press(".p").contains("Replay")
   expect player.press("{".".repeat(9)}p").contains("Replay")
   expect player.press("\r").contains("Jammed!")
+}
+
+test "breakfast leads to the next day's machine" {
+  var player = Player()
+  expect player.press("{winning_keys}\r\rn").contains("Tuesday's breakfast   seed 1   tick 0")
+}
+
+test "Sunday's breakfast leads to a new week" {
+  var player = Player()
+  player.app = App.of(:sunday, u32.max_value(), player.app.puzzle)
+  expect player.press("{winning_keys}\r\r").contains("A new week")
+  expect player.press("n").contains("Monday's breakfast   seed 0")
+}
+
+test "a stray key doesn't throw a run away" {
+  var player = Player()
+  key = each("q", "r", "n")
+  expect player.press("d{key}d").contains("y yes")
+  expect player.press("n").contains("seed 1   tick 1") and not player.session.has_quit()
+  expect player.press("{key}y").contains("tick 0") or player.session.has_quit()
+  expect player.session.has_quit() == (key == "q") and (player.app.seed == 2) == (key == "n")
 }

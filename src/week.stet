@@ -24,8 +24,10 @@ pub fn Day.title(self) -> Text { "{@name[..1].upper_ascii()}{@name[1..]}" }
 
 pub fn Day.next(self) -> Day? { Day.all.get(Int(self) + 1) }
 
+pub type Seed = u32
+
 // The same day and seed always give the same machine.
-pub fn make_puzzle(day: Day, seed: Int) -> Puzzle {
+pub fn make_puzzle(day: Day, seed: Seed) -> Puzzle {
   var rng = random.stream(seed, Int(day))
   loop {
     puzzle = remove_parts(builder.build(day.floors, day.hooks, edit rng), day, edit rng)

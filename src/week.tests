@@ -26,7 +26,7 @@ test "each day's machine is broken, and its solution saves the egg" {
   expect_solved(puzzle)
 }
 
-test "any seed makes a machine" (seed: Int) { expect_solved(make_puzzle(:tuesday, seed)) }
+test "any seed makes a machine" (seed: Seed) { expect_solved(make_puzzle(:tuesday, seed)) }
 
 test "a seed always makes the same machine, and another seed makes another" {
   expect make_puzzle(:monday, 7).stages == make_puzzle(:monday, 7).stages
