@@ -2,6 +2,7 @@
 import ./forecast { Forecast }
 import ./game { Game, Move, Refusal }
 import ./history { History }
+import ./layout
 import ./puzzle { Puzzle }
 import ./week { Day, Seed }
 
@@ -20,7 +21,9 @@ pub type App {
   pub readonly puzzle: Puzzle,
   pub readonly history: History,
   pub readonly phase: Phase = :playing,
+  pub is_reading_help: Bool = false,
   pub question: Leaving? = none,
+  pub readonly looking_at: Size? = none,  // The floor that the player has scrolled to.
   pub readonly refusal: Refusal? = none,  // Why the last thing that she tried didn't happen.
 }
 
@@ -46,8 +49,27 @@ pub fn App.shown_tick(self) -> Size {
 
 pub fn App.game(self) -> read Game { @history.at(@shown_tick()) }
 
-pub fn App.play(edit self, move: Move) {
+// The spot to keep in sight: the inventor while she can act, and otherwise the reaction.
+pub fn App.focus(self) -> Size {
+  game = @game()
+  spot = if @phase is :playing and game.is_running() { game.spot } else { game.reaction.front }
+  if @looking_at is some(floor) { layout.spot_at(floor, layout.column_of(spot)) } else { spot }
+}
+
+// Scrolls down by this many floors, or up if it's negative, which takes no time.
+pub fn App.look(edit self, floors: Int) {
+  lowest = layout.floor_of(@game().stages.size - 1)
+  @looking_at = (layout.floor_of(@focus()) + floors).clamp(0, lowest)
+}
+
+// Clears what was only on the screen until something else happened.
+fn App.move_on(edit self) {
   @refusal = none
+  @looking_at = none
+}
+
+pub fn App.play(edit self, move: Move) {
+  @move_on()
   @history.play(move) catch refusal { @refusal = refusal }
   if @history.now.reaction.status is :cracked { @phase = :cracked }
 }
@@ -65,7 +87,9 @@ pub fn App.stand_back(edit self) {
 }
 
 pub fn App.start_replay(edit self) {
-  if not @history.now.is_running() { @phase = :replay(0) }
+  if @history.now.is_running() { return }
+  @phase = :replay(0)
+  @move_on()
 }
 
 pub fn App.advance_replay(edit self) {
@@ -89,5 +113,5 @@ pub fn App.restart(edit self) { @rewind_to(0) }
 fn App.rewind_to(edit self, tick: Size) {
   @history.rewind_to(tick)
   @phase = :playing
-  @refusal = none
+  @move_on()
 }

@@ -40,6 +40,7 @@ fn run_on_screen(edit app: App) -> ui.Ending {
 fn main() -> u8 {
   options = cli.read<Options>("ahead-of-the-egg") catch e { return cli.report(e) }
   var app = App.new(options.day, options.seed else Seed(Random.below(fresh_seeds)))
+  app.is_reading_help = true
   ending = run_on_screen(edit app) catch e {
     return io.report(1, "ahead-of-the-egg: can't use the terminal: {e}")
   }

@@ -39,7 +39,8 @@ test "it says so if there's no terminal" {
 test "the day and the seed can be chosen" {
   run_as_written()
   Env.arguments = ["--day", "wednesday", "--seed", "42"]
-  Stdin.after(1s, "q")
+  Stdin.after(1s, "\r")
+  Stdin.after(2s, "q")
   expect main() == 0 and Stdout.out.contains("Wednesday") and Stdout.out.contains("seed 42")
 }
 

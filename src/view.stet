@@ -4,12 +4,16 @@ import extra/tui { Key, Run, Style }
 import ./app { App, Leaving }
 import ./controls
 import ./forecast { Forecast }
+import ./help
 import ./hud
 import ./layout { Direction }
 import ./palette { danger, faint, good, plain, run, strong }
 import ./report { Report }
 import ./scene
 import ./words
+
+// A screen of 24 rows shows three floors.
+const floors_to_scroll = 2
 
 const replay_tick = 160ms
 
@@ -19,6 +23,7 @@ const pause = 1200ms
 // This runs again after every key or timer, so it changes the state only inside a handler.
 pub fn show(edit app: App) {
   draw(app)
+  if app.is_reading_help { return show_help(edit app) }
   if app.question is some(leaving) { return confirm(edit app, leaving) }
   if is_typed('q') { ask(edit app, :quit) }
   match app.phase {
@@ -33,14 +38,13 @@ fn draw(app: App) {
   game = app.game()
   forecast = Forecast.new(game)
   is_playing = app.phase is :playing
-  focus = if is_playing and game.is_running() { game.spot } else { game.reaction.front }
   line([
     run("Ahead of the Egg   ", strong),
     run("{app.day.title()}'s breakfast", plain),
     run("   seed {app.seed}   tick {app.shown_tick()}", faint),
   ])
   line(hud.overview(game, forecast))
-  ui.canvas((edit frame) => scene.draw(edit frame, game, focus))
+  ui.canvas((edit frame) => scene.draw(edit frame, game, app.focus()))
   line(hud.next_faults(game, forecast))
   line(if is_playing { hud.hands(game) + hud.offers(game) } else { hud.hands(game) })
   line([message(app, forecast)])
@@ -74,7 +78,14 @@ fn message(app: App, forecast: Forecast) -> Run {
 fn key_help(app: App) -> List<(Str, Str)> {
   match app.phase {
     :playing if app.game().is_running() => {
-      [("←↑↓→", "walk"), ("Space", "take/fit"), (".", "wait"), ("u", "rewind"), ("q", "quit")]
+      [
+        ("←↑↓→", "walk"),
+        ("Space", "take/fit"),
+        (".", "wait"),
+        ("u", "rewind"),
+        ("[ ]", "look"),
+        ("?", "help"),
+      ]
     }
     :playing => [
       ("u", "rewind"),
@@ -113,6 +124,20 @@ fn breakfast(edit app: App) {
     if is_typed('p') { app.start_replay() }
     if is_typed('r') { app.restart() }
     if is_typed('q') { ui.quit() }
+  })
+}
+
+fn show_help(edit app: App) {
+  ui.dialog("help", "Ahead of the Egg", width: :fixed(help.width), () => {
+    for row in help.page() { ui.styled_text(row, wraps: false) }
+    if ui.is_pressed(:enter) or ui.is_pressed(:escape) or is_typed(' ') or is_typed('?') {
+      app.is_reading_help = false
+    }
+
+    if is_typed('q') {
+      app.is_reading_help = false
+      ask(edit app, :quit)
+    }
   })
 }
 
@@ -162,6 +187,9 @@ fn playing_keys(edit app: App) {
   if is_typed('t') { app.play(:scavenge) }
   if is_typed('g') { app.play(:pick_up) }
   if is_typed('.') { app.play(:wait) }
+  if is_typed('[') or ui.is_pressed(:page_up) { app.look(-floors_to_scroll) }
+  if is_typed(']') or ui.is_pressed(:page_down) { app.look(floors_to_scroll) }
+  if is_typed('?') { app.is_reading_help = true }
   if is_typed('u') or ui.is_pressed(:backspace) { app.rewind() }
   if is_typed('r') { ask(edit app, :restart) }
   if is_typed('n') { ask(edit app, :another_machine) }

@@ -135,3 +135,18 @@ test "a stray key doesn't throw a run away" {
   expect player.press("{key}y").contains("tick 0") or player.session.has_quit()
   expect player.session.has_quit() == (key == "q") and (player.app.seed == 2) == (key == "n")
 }
+
+test "the help page stops the game until it's closed" {
+  var player = Player()
+  expect player.press("?d").contains("Press Enter to play.")
+  expect player.press("\r").contains("tick 0") and not player.app.is_reading_help
+}
+
+test "looking at other floors takes no time, and a move brings the view back" {
+  var player = Player()
+  player.app = App.new(:thursday, 1)
+  screen = player.press("]]]]")
+  expect screen.contains("─egg─") and screen.contains("tick 0")
+  expect not player.press("[[").contains("─egg─")
+  expect player.press("]].").contains("─marble─")
+}
