@@ -1,6 +1,7 @@
 // The state of the interface, and what the player can do to it. It knows nothing of keys or cells.
 import ./forecast { Forecast }
 import ./game { Game, Move, Refusal }
+import ./hint
 import ./history { History }
 import ./layout
 import ./puzzle { Puzzle }
@@ -24,13 +25,15 @@ pub type App {
   pub is_reading_help: Bool = false,
   pub question: Leaving? = none,
   pub readonly looking_at: Size? = none,  // The floor that the player has scrolled to.
+  plan: List<Move>,                       // The latest way that's known to save this machine.
+  is_hinting: Bool = false,
   pub readonly refusal: Refusal? = none,  // Why the last thing that she tried didn't happen.
 }
 
 pub fn App.new(day: Day, seed: Seed) -> App { App.of(day, seed, week.make_puzzle(day, seed)) }
 
 pub fn App.of(day: Day, seed: Seed, take puzzle: Puzzle) -> App {
-  App { day, seed, history: History.new(Game.new(puzzle.stages)), puzzle }
+  App { day, seed, history: History.new(Game.new(puzzle.stages)), plan: puzzle.solution, puzzle }
 }
 
 // After Sunday, another week begins.
@@ -72,6 +75,20 @@ pub fn App.play(edit self, move: Move) {
   @move_on()
   @history.play(move) catch refusal { @refusal = refusal }
   if @history.now.reaction.status is :cracked { @phase = :cracked }
+
+  // A hint stays up while she's following it, until its errand is done.
+  is_on_plan = hint.shared_moves(@history, @plan) == @history.tick()
+  if not is_on_plan or move is not :walk(_) | :wait { @is_hinting = false }
+}
+
+pub fn App.ask_for_hint(edit self) {
+  @move_on()
+  @plan = hint.replan(@history, @plan)
+  @is_hinting = true
+}
+
+pub fn App.hint(self) -> Text? {
+  if @is_hinting and @phase is :playing { hint.advice(@history, @plan) } else { none }
 }
 
 pub fn App.can_stand_back(self) -> Bool {
@@ -108,7 +125,11 @@ pub fn App.rewind(edit self) {
   if @history.tick() > 0 { @rewind_to(@history.tick() - 1) }
 }
 
-pub fn App.restart(edit self) { @rewind_to(0) }
+pub fn App.restart(edit self) {
+  @rewind_to(0)
+  @plan = @puzzle.solution
+  @is_hinting = false
+}
 
 fn App.rewind_to(edit self, tick: Size) {
   @history.rewind_to(tick)

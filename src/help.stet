@@ -46,7 +46,7 @@ pub fn page() -> List<List<Run>> {
     hud.keys([("←→ or a d", "walk"), ("↑↓ or w s", "climb a ladder"), (".", "wait")]),
     hud.keys([("Space", "take or fit, whichever helps"), ("1 2", "fit or drop that hand's part")]),
     hud.keys([("t", "take from the machine"), ("g", "grab from the floor")]),
-    hud.keys([("[ ]", "look up and down"), ("u", "rewind a tick")]),
+    hud.keys([("[ ]", "look up and down"), ("u", "rewind a tick"), ("h", "hint")]),
     hud.keys([("r", "start again"), ("n", "new machine"), ("?", "this page"), ("q", "quit")]),
     [],
     [run("Press Enter to play.", good)],

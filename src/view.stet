@@ -7,7 +7,7 @@ import ./forecast { Forecast }
 import ./help
 import ./hud
 import ./layout { Direction }
-import ./palette { danger, faint, good, plain, run, strong }
+import ./palette { danger, faint, good, hook_style, plain, run, strong }
 import ./report { Report }
 import ./scene
 import ./words
@@ -60,7 +60,9 @@ fn line(take runs: List<Run>) {
 
 fn message(app: App, forecast: Forecast) -> Run {
   game = app.game()
-  if game.reaction.status is :jammed {
+  if app.hint() is some(advice) {
+    run("Hint: {advice}", hook_style)
+  } else if game.reaction.status is :jammed {
     run("Jammed! {words.jam(game)}", danger)
   } else if game.reaction.status is :cracked {
     run("Crack! The egg is in the pan.", good)
@@ -83,12 +85,14 @@ fn key_help(app: App) -> List<(Str, Str)> {
         ("Space", "take/fit"),
         (".", "wait"),
         ("u", "rewind"),
+        ("h", "hint"),
         ("[ ]", "look"),
         ("?", "help"),
       ]
     }
     :playing => [
       ("u", "rewind"),
+      ("h", "hint"),
       ("r", "start again"),
       ("n", "new machine"),
       ("p", "replay"),
@@ -189,6 +193,7 @@ fn playing_keys(edit app: App) {
   if is_typed('.') { app.play(:wait) }
   if is_typed('[') or ui.is_pressed(:page_up) { app.look(-floors_to_scroll) }
   if is_typed(']') or ui.is_pressed(:page_down) { app.look(floors_to_scroll) }
+  if is_typed('h') { app.ask_for_hint() }
   if is_typed('?') { app.is_reading_help = true }
   if is_typed('u') or ui.is_pressed(:backspace) { app.rewind() }
   if is_typed('r') { ask(edit app, :restart) }

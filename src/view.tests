@@ -150,3 +150,29 @@ test "looking at other floors takes no time, and a move brings the view back" {
   expect not player.press("[[").contains("─egg─")
   expect player.press("]].").contains("─marble─")
 }
+
+test "a hint stays up while she follows it, and goes when she doesn't" {
+  var player = Player()
+  expect player.press("h").contains("Hint: go →, wait 4 ticks, then take the skittle.")
+  expect player.press("d..").contains("Hint: wait 2 ticks, then take the skittle.")
+  expect not player.press("d").contains("Hint")
+}
+
+test "after a jam, a hint counts down the ticks to rewind" {
+  var player = Player()
+  expect player.press("{".".repeat(10)}h").contains("Hint: rewind 6 ticks")
+  expect player.press("uuuuu").contains("Hint: rewind 1 tick ")
+  expect player.press("u").contains("Hint: go →, then take the skittle.")
+}
+
+test "no keys break the game, on a screen of any size" (choices: List<u8>, columns: u8, rows: u8) {
+  var player = Player()
+  _ = player.screen()
+  player.session.resize((Int(columns), Int(rows) / 4))
+  for choice in choices {
+    events = player.session.active_events()
+    player.session.send_event(events[choice % events.size])
+    _ = player.wait(replay_tick)
+    expect player.app.shown_tick() <= player.app.history.tick()
+  }
+}

@@ -1,0 +1,44 @@
+import ./game { Game }
+import ./samples { missing_skittle, move_of }
+import ./week { Seed }
+
+fn advice_after(letters: Str) -> Text {
+  var history = History.new(Game.new(missing_skittle()))
+  for letter in letters.chars { history.play(move_of(letter)) }
+  advice(history, replan(history, ">....t>>>1".char_list().map(move_of)))
+}
+
+test "it gives one errand at a time" {
+  expect advice_after("") == "go →, wait 4 ticks, then take the skittle."
+  expect advice_after(">....") == "take the skittle."
+  expect advice_after(">....t>") == "go →→, then fit the skittle."
+  expect advice_after(">....t>>>1<") == "there's nothing left to repair."
+}
+
+test "it finds a new way if she has left the known one" {
+  expect advice_after(">>>") == "go ←←, then take the skittle."
+}
+
+test "if it's too late, it says how far to rewind" {
+  expect advice_after(">>>>>").starts_with("rewind 2 ticks")
+  expect advice_after("..........").starts_with("rewind 6 ticks")
+}
+
+test "after any blunders, following the plan saves the egg" (seed: Seed, blunders: List<Move>) {
+  puzzle = week.make_puzzle(:tuesday, seed)
+  var history = History.new(Game.new(puzzle.stages))
+  for move in puzzle.solution.first_items(seed % 40) { history.play(move) }
+  for move in blunders {
+    history.play(move) catch _ {}
+  }
+
+  plan = replan(history, puzzle.solution)
+  history.rewind_to(shared_moves(history, plan))
+  for move in plan[history.tick()..] {
+    expect not advice(history, plan).starts_with("rewind")
+    history.play(move)
+  }
+
+  while history.now.is_running() { history.play(:wait) }
+  expect history.now.reaction.status is :cracked
+}
