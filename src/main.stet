@@ -16,7 +16,7 @@ data Options {
   seed: Seed?,         // the number at the top of the screen, to play the same machines again
 }
 
-Options is cli.Cli { day as "--day", seed as "--seed" }
+Options is cli.Cli { day as "DAY", seed as "SEED" }
 
 // A fresh seed is kept short, so that it's easy to pass on.
 const fresh_seeds = 100_000

@@ -38,7 +38,7 @@ test "it says so if there's no terminal" {
 
 test "the day and the seed can be chosen" {
   run_as_written()
-  Env.arguments = ["--day", "wednesday", "--seed", "42"]
+  Env.arguments = ["wednesday", "42"]
   Stdin.after(1s, "\r")
   Stdin.after(2s, "q")
   expect main() == 0 and Stdout.out.contains("Wednesday") and Stdout.out.contains("seed 42")
@@ -46,6 +46,6 @@ test "the day and the seed can be chosen" {
 
 test "a day or a seed that doesn't exist is refused" {
   run_as_written()
-  Env.arguments = each(["--day", "someday"], ["--seed", "-1"], ["--seed", "4294967296"])
+  Env.arguments = each(["someday", "1"], ["monday", "-1"], ["monday", "4294967296"])
   expect main() == 2 and Stdout.out.is_empty()
 }

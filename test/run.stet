@@ -1,18 +1,45 @@
-// Types into the built program, PROGRAM, on a terminal of its own, and checks what it draws.
-//
-// Keep this to starting, a key or two and quitting. Test whole screens with a ui.Session.
+// Plays the largest machine in the built program, PROGRAM, on a terminal of its own. It knows only
+// what's on the screen, and follows the hints from the marble to the egg.
 import exec
 import net
 import settings
 import tasks
 import extra/tui
 
-// Plays the program's output on `screen`, which is a terminal emulator, until that shows `text`.
-fn wait_for(terminal: net.Conn, edit screen: tui.Pane, text: Str) {
-  while not screen.frame(0).text().contains(text) {
-    output = tasks.limit_waits(10s, () => terminal.next()) catch _ { none }
-    _ = screen.push(output else panic("it didn't show {text}, but {screen.frame(0).text()}"))
+// Types the keys, and plays the output on an emulator until a whole frame shows `expected`.
+fn press(terminal: net.Conn, edit pane: tui.Pane, keys: Str, expected: Str) -> Text {
+  terminal.add(keys.bytes)
+  loop {
+    text = pane.frame(0).text()
+    if not pane.is_updating() and text.contains(expected) { return text }
+    output = tasks.limit_waits(60s, () => terminal.next()) catch _ { none }
+    _ = pane.push(output else panic("it stopped at:\n{text}"))
   }
+}
+
+// The keys for a hint such as "go →↓, wait 2 ticks, then fit the ramp."
+fn keys_for(screen: Str) -> Text {
+  hint = screen.lines().first_where(line => line.contains("Hint:")) else panic("there's no hint")
+  var keys = ""
+  for char in hint.chars {
+    match char {
+      '←' => keys.add("a")
+      '→' => keys.add("d")
+      '↑' => keys.add("w")
+      '↓' => keys.add("s")
+      else => {}
+    }
+  }
+
+  if hint.cut_text("wait ").1 is some(rest) {
+    keys.add(".".repeat(rest.cut(' ').0.to_int() else panic("it didn't say how long to wait")))
+  }
+
+  if hint.contains("take the") { return keys + "t" }
+  if hint.contains("pick up the") { return keys + "g" }
+  part = (hint.trim().trim_suffix(".").cut_last(' ').1) else panic("it didn't name a part")
+  hands = screen.lines().first_where(line => line.contains("Hands")) else panic("she has no hands")
+  keys + if hands.cut('2').0.contains(part) { "1" } else { "2" }
 }
 
 fn main() {
@@ -25,11 +52,20 @@ fn main() {
     input_permit: exec.any_input(),
   }
 
-  // To pass arguments, write "{program} ARG" in place of `program`.
-  :started(child) = exec.start(program, options) else panic("it didn't start")
+  :started(child) = exec.start("{program} sunday 3", options) else panic("it didn't start")
   terminal = Exec.stream(child, :input) else panic("it has no terminal")
-  var screen = tui.Pane.new(80, 24, 0)
-  wait_for(terminal, edit screen, "marble")
+  var pane = tui.Pane.new(80, 24, 0), tick = 0
+  _ = press(terminal, edit pane, "", "Press Enter to play.")
+  var screen = press(terminal, edit pane, "\r", "Needs")
+  while not screen.contains("Every link is sound") {
+    keys = keys_for(press(terminal, edit pane, "h", "Hint:"))
+    tick += keys.size
+    screen = press(terminal, edit pane, keys, "tick {tick}")
+  }
+
+  _ = press(terminal, edit pane, "\r", "Replay")
+  _ = press(terminal, edit pane, "", "tick 3")
+  _ = press(terminal, edit pane, "\r", "21 repairs")
   terminal.add("q".bytes)
 
   // Read to the end, since it can't end while the terminal's buffer is full.
