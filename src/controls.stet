@@ -8,17 +8,25 @@ pub fn hand_move(game: Game, hand: Hand) -> Move {
   if game.is_open_here() { :fit(hand) } else { :drop(hand) }
 }
 
-// The move that makes the most sense where she stands. It never fits a part that won't work. If
-// there's nothing to do, it's a move that will be refused, and the refusal says why.
-pub fn natural_move(game: Game) -> Move {
+// The move that makes the most sense where she stands. It never fits a part that won't work, or
+// takes back one that will. If there's nothing to take, it's a move whose refusal says why.
+pub fn natural_move(game: Game) -> Move? {
   forecast = Forecast.new(game)
   if hand_to_fit(game, forecast) is some(hand) { return :fit(hand) }
-  spare = game.here().spare else return :scavenge
-  prefers_stage = game.why_stuck(game.spot) is none
+  is_in_use = holds_sound_repair(game)
+  spare = game.here().spare else return if is_in_use { none } else { :scavenge }
+  prefers_stage = not is_in_use
+    and game.why_stuck(game.spot) is none
     and game.here().part is some(part)
     and forecast.wants(part)
     and not forecast.wants(spare)
   if prefers_stage { :scavenge } else { :pick_up }
+}
+
+fn holds_sound_repair(game: Game) -> Bool {
+  not game.reaction.has_reached(game.spot)
+    and game.why_stuck(game.spot) is none
+    and not game.here().holds_misfit()
 }
 
 // If both parts would work, a detour is kept for a hook.

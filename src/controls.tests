@@ -17,3 +17,8 @@ test "a hand's key fits any part in an open stage, and drops it elsewhere" {
   expect hand_move(after(two_fuses(), ">>g>>"), :first) == :fit(:first)
   expect hand_move(after(two_fuses(), ">>g"), :first) == :drop(:first)
 }
+
+test "a second press doesn't undo a repair, but it does take back a mistake" {
+  expect natural_move(after(two_fuses(), ">g>>>1")) is none
+  expect natural_move(after(two_fuses(), ">>g>>1")) == :scavenge
+}

@@ -17,6 +17,8 @@ pub fn overview(game: Game, forecast: Forecast) -> List<Run> {
       run("×", danger)
     } else if at == game.spot {
       run("Ö", inventor_style)
+    } else if has_wanted_part(game, forecast, at) {
+      run("+", good)
     } else if game.reaction.has_reached(at) {
       run("·", faint)
     } else if stage.mount is :hook(_) {
@@ -27,6 +29,13 @@ pub fn overview(game: Game, forecast: Forecast) -> List<Run> {
 
     Run { ..cell, style: Style { ..cell.style, reverse: at == game.spot } }
   })
+}
+
+fn has_wanted_part(game: Game, forecast: Forecast, at: Size) -> Bool {
+  stage = game.stages[at]
+  is_free = game.reaction.has_fired(at) and game.why_stuck(at) is none
+  (stage.spare is some(spare) and forecast.wants(spare))
+    or (is_free and stage.part is some(part) and forecast.wants(part))
 }
 
 pub fn next_faults(game: Game, forecast: Forecast) -> List<Run> {
@@ -80,7 +89,7 @@ pub fn hands(game: Game) -> List<Run> {
 // What Space and the ladders would do where she stands.
 pub fn offers(game: Game) -> List<Run> {
   var line = List<Run>()
-  if words.action(game, controls.natural_move(game)) is some(action) {
+  if controls.natural_move(game) is some(move) and words.action(game, move) is some(action) {
     line.push(run("Space: {action}  ", good))
   }
 

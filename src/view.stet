@@ -185,7 +185,7 @@ fn playing_keys(edit app: App) {
     if ui.is_pressed(arrow) or is_typed(letter) { app.play(:walk(direction)) }
   }
 
-  if is_typed(' ') { app.play(controls.natural_move(app.game())) }
+  if is_typed(' ') and controls.natural_move(app.game()) is some(move) { app.play(move) }
   if is_typed('1') { app.play(controls.hand_move(app.game(), :first)) }
   if is_typed('2') { app.play(controls.hand_move(app.game(), :second)) }
   if is_typed('t') { app.play(:scavenge) }

@@ -176,3 +176,8 @@ test "no keys break the game, on a screen of any size" (choices: List<u8>, colum
     expect player.app.shown_tick() <= player.app.history.tick()
   }
 }
+
+test "the overview shows where a wanted part can be had" {
+  var player = Player()
+  expect player.press("dd...").contains("·+■─×0")
+}
