@@ -12,7 +12,7 @@ import ./week { Day, Seed }
 
 // Repair a breakfast machine while it runs.
 data Options {
-  day: Day = :monday,  // the machine to start with; they grow through the week
+  day: Day = :monday,  // the machine to start with, from monday (small) to sunday (huge)
   seed: Seed?,         // the number at the top of the screen, to play the same machines again
 }
 

@@ -35,12 +35,16 @@ pub fn make_puzzle(day: Day, seed: Seed) -> Puzzle {
   }
 }
 
+// One of the first few stages is tried first, so that she has work to do from the start.
+const opening_stages = 8
+
 // Takes out one part after another, and puts back any that leaves the planner with no plan.
 fn remove_parts(whole: [Stage], day: Day, edit rng: Rng) -> Puzzle {
   routes = Routes.new(whole)
   var stages = copy whole, solution = List<Move>(), removed = 0
   var order = List.filled_by(whole.size, at => at)
   rng.shuffle(edit order)
+  order.insert(0, rng.between(4, opening_stages - 1))
   for at in order {
     if removed == day.faults { break }
     fewer = without_part(stages, at, day, edit rng) else continue
@@ -52,15 +56,20 @@ fn remove_parts(whole: [Stage], day: Day, edit rng: Rng) -> Puzzle {
   Puzzle.checked(whole, stages, solution) else panic("the builder or the planner made a mistake")
 }
 
-// Returns none if there's no part to remove, or nowhere for it to fall.
+// Returns none if this stage's part isn't one to remove, or has nowhere to fall.
 fn without_part(stages: [Stage], at: Size, day: Day, edit rng: Rng) -> List<Stage>? {
   part = try stages[at].part
   if part.life is :fixture { return none }
+
+  // It would be dull to carry one kind of part from gap to gap.
+  if stages.count(stage => stage.mount == :gap(part)) * 3 >= day.faults { return none }
   var fewer = copy stages
   fewer[at] = Stage { ..stages[at], mount: :gap(part), part: none }
 
-  // A fuse can't be scavenged, so it always falls. A part never falls right beside its gap.
-  if part.life is :burns or rng.below(100) < day.fallen {
+  // A fuse can't be scavenged, and at first there's little else that can, so those always fall.
+  // A part never falls right beside its gap.
+  is_opening = at < opening_stages and stages.all(stage => stage.mount is not :gap(_))
+  if part.life is :burns or is_opening or rng.below(100) < day.fallen {
     (from, to) = if rng.chance(0.5) {
       (at + 3, at + 2 * floor_width)
     } else {

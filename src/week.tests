@@ -36,3 +36,8 @@ test "a seed always makes the same machine, and another seed makes another" {
 test "the week ends on Sunday" {
   expect Day.monday.next() == :tuesday and Day.sunday.next() is none
 }
+
+test "Monday's gaps are all for different parts" (seed: Seed) {
+  missing = make_puzzle(:monday, seed).stages.filter_map(stage => stage.missing_part())
+  expect Set.of(missing).size == 3
+}
