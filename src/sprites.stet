@@ -65,10 +65,11 @@ fn mirrored(char: Char) -> Char {
 }
 
 pub fn draw(edit frame: Frame, left: Int, top: Int, part: Part, pose: Pose, is_mirrored: Bool) {
+  is_done = pose is :fired and part is not :egg
   for row, line in picture(part, pose) {
     for column, char in line.char_list() {
       if char == ' ' { continue }
-      style = Style { color: color_of(char, part), bold: pose is :firing(_), dim: pose is :fired }
+      style = Style { color: color_of(char, part), bold: pose is :firing(_), dim: is_done }
       if is_mirrored {
         frame.put(left + width - 1 - column, top + row, "{mirrored(char)}", style)
       } else {

@@ -82,21 +82,19 @@ fn without_part(stages: [Stage], at: Size, day: Day, edit rng: Rng) -> List<Stag
   fewer
 }
 
-// It has all of the day's faults, and calls for scavenging, and for a detour if it has hooks.
+// It has all of the day's faults and a close call, and takes scavenging, and a detour if it has
+// hooks.
 fn is_worth_playing(puzzle: Puzzle, day: Day) -> Bool {
   puzzle.fault_count() == day.faults
     and puzzle.solution.count(move => move is :scavenge) >= 2
-    and (day.hooks == 0 or not can_do_without_detours(puzzle.stages, day.margin))
+    and not has_plan(puzzle.stages, day.margin + 3)
+    and (day.hooks == 0 or not has_plan(puzzle.stages.map(without_detour), day.margin))
 }
 
-fn can_do_without_detours(stages: [Stage], margin: Int) -> Bool {
-  bare = stages.map(stage => {
-    if stage.spare is some(part) and part.is_detour() {
-      Stage { ..stage, spare: none }
-    } else {
-      stage
-    }
-  })
+fn has_plan(stages: [Stage], margin: Int) -> Bool {
+  planner.plan(Game.new(copy stages), Routes.new(stages), margin) is not none
+}
 
-  planner.plan(Game.new(bare), Routes.new(bare), margin) is not none
+fn without_detour(stage: Stage) -> Stage {
+  if stage.spare?.is_detour() == true { Stage { ..stage, spare: none } } else { stage }
 }
