@@ -2,6 +2,7 @@
 // module decides.
 import ./game { Game, Move }
 import ./machine { Stage }
+import ./parts { Part }
 import ./reaction
 
 pub type Puzzle {
@@ -22,11 +23,20 @@ pub fn Puzzle.checked(whole: [Stage], stages: [Stage], solution: [Move]) -> Puzz
 
 pub fn Puzzle.fault_count(self) -> Int { @stages.count(stage => stage.mount is :gap(_)) }
 
+// A part that was removed may be lying on the floor, but none has been added.
 fn is_made_from(stages: [Stage], whole: [Stage]) -> Bool {
-  stages.size == whole.size and every at in 0..stages.size {
-    (stages[at].mount, stages[at].part) == (whole[at].mount, whole[at].part)
-      or (stages[at].part is none and stages[at].missing_part() == whole[at].part)
-  }
+  stages.size == whole.size
+    and Part.all.all(part => stock(stages, part) <= stock(whole, part))
+    and every at in 0..stages.size { is_same_or_emptied(stages[at], whole[at]) }
+}
+
+fn is_same_or_emptied(stage: Stage, original: Stage) -> Bool {
+  (stage.mount == original.mount and stage.part == original.part)
+    or (stage.part is none and original.part is some(part) and stage.mount == :gap(part))
+}
+
+fn stock(stages: [Stage], part: Part) -> Int {
+  stages.count(stage => stage.part == some(part)) + stages.count(stage => stage.spare == some(part))
 }
 
 fn runs_to_the_egg(stages: [Stage]) -> Bool {

@@ -1,8 +1,7 @@
 import ./machine { bolted }
 import ./samples { missing_skittle, move_of }
-import ./parts
 
-fn whole_with(part: parts.Part) -> List<Stage> {
+fn whole_with(part: Part) -> List<Stage> {
   var stages = missing_skittle()
   stages[4] = bolted(part)
   stages
@@ -34,4 +33,12 @@ test "nor is a machine that wasn't made from the whole one" {
 
 test "nor one whose original never worked" {
   expect Puzzle.checked(missing_skittle(), missing_skittle(), moves(">....t>>>1")) is none
+}
+
+test "the part that was removed may lie on the floor, but no new one may" {
+  var stages = missing_skittle()
+  spare = each(Part.skittle, Part.boot)
+  stages[0].spare = spare
+  puzzle = Puzzle.checked(whole_with(:skittle), stages, moves(">....t>>>1"))
+  expect (puzzle is not none) == (spare is :skittle)
 }
