@@ -13,3 +13,13 @@
 5. She can't take a part out of the machine until it has fired, unless she fitted it herself.
 6. Every machine is one that ran to the egg, less some parts, and she can repair it in time.
 7. The replay shows the run just as it was played, from the marble on.
+
+## Other rules
+- On a tick, her move comes before the machine's, so a gap that says "in 1" can still be filled.
+- A run is lost as soon as the reaction meets a gap or a part that wants another motion. Nothing restarts it.
+- She can't fit a part in a stage that the reaction has reached, and each spot of floor holds one part.
+- The marble and the egg can't be taken.
+- A detour also mends a gap that has its motions, and can be scavenged like any other part unless it burns.
+- A missing fuse is always lying somewhere on the floor. Another missing part may be gone for good, and then its twin has to be scavenged.
+- Quitting, starting again or changing machines in the middle of a run asks first.
+- Nothing is saved between sessions. After Sunday comes Monday, with the next seed.
