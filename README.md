@@ -9,8 +9,8 @@ Walk through a huge breakfast machine while it runs, repairing each link just be
    ║╲            ▄▄▀▀       o▄▖     ▟████▙▞~  ━━━━━━╲●╱  █▆▄▂           ▟█▙
    ║ ╲______ ▄▄▀▀╱╲     ┄┄┄╯███    ^▜████▛^      ╱╲      █████▇▅▃▂▁     ▜█▛
   ■─marble─●›●─seesaw─§›§lighter─▲›▲─kettle─■›■─spoon──●›●──ramp──●›●skittle─■╮
-                                                                       ╭Ö◘    │
-  ╓╖▁▁▁▁▁▁▁▁▁▁▁▁▁▁▁▁▁▁▁▁▁▁▁▁▁▁▁▁▁▁▁▁▁▁▁▁▁▁▁▁▁▁▁▁▁▁▁▁▁▁▁▁▁╓╖▁▁▁▁▁▁▁▁▁▁▁t▟█▙door│
+                                                                   ╭Ö◘        │
+  ╓╖▁▁▁▁▁▁▁▁▁▁▁▁▁▁▁▁▁▁▁▁▁▁▁▁▁▁▁▁▁▁▁▁▁▁▁▁▁▁▁▁▁▁▁▁▁▁▁▁▁▁▁▁▁╓╖▁▁▁▁▁▁▁▁▟█▙trapdoor│
   ╟╢                    ┌╌╌╌╌╌╌╌╌┐ ┌╌╌╌╌╌╌╌╌┐   ╭┄(+)╮   ┄┄┄┄▐██▌╮      ┬     │
   ╟╢  ▗▄▖       ▗▄o┄┄┄┄ ╎ in 14  ╎ ╎ in 12  ╎   ┊    █   ╟╢  ▝██▘╯      │     │
   ┄┄┄┄╲▄╱       ███     └╌╌╌╌╌╌╌╌┘ └╌╌╌╌╌╌╌╌┘ ┄┄█    ╰┄┄ ╟╢   ▛▀▀▀▀     ╰╯    │

@@ -160,6 +160,9 @@ fn draw_joint(edit frame: Frame, x: Int, y: Int, at: Size) {
 fn draw_inventor(edit frame: Frame, x: Int, y: Int, game: Game) {
   first = if game.held(:first) is none { "╭" } else { "◘" }
   second = if game.held(:second) is none { "╮" } else { "◘" }
-  frame.put(x + 3, y + head_row, "{first}Ö{second}", inventor_style)
-  frame.put(x + 3, y + catwalk_row, "▟█▙", inventor_style)
+
+  // She stands beside a part on the floor, so that its name can be read.
+  left = if game.here().spare is none { x + 3 } else { x - 1 }
+  frame.put(left, y + head_row, "{first}Ö{second}", inventor_style)
+  frame.put(left, y + catwalk_row, "▟█▙", inventor_style)
 }

@@ -36,3 +36,7 @@ test "a tall machine scrolls to the focus" {
 test "she stays in sight on a small screen" {
   expect drawn(after(two_fuses(), ">>>>>>"), 6, (30, 8)).contains("Ö")
 }
+
+test "she doesn't hide the part at her feet" {
+  expect drawn(Game.new(needs_detour())).contains("▟█▙tortoise")
+}
