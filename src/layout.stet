@@ -19,7 +19,45 @@ pub fn column_of(spot: Size) -> Size {
 pub fn spot_at(floor: Size, column: Size) -> Size {
   require column < floor_width
 
+  claim floor_of(result) == floor and column_of(result) == column
+
   floor * floor_width + if runs_leftward(floor) { floor_width - 1 - column } else { column }
+}
+
+// The rules of walking lean on `floor_of` and `column_of`, so this says what those have to mean.
+pub proof fn the_chain_winds_down(spot: Size, other: Size) {
+  require spot < other
+
+  claim floor_of(0) == 0 and column_of(0) == 0 and column_of(spot) < floor_width
+  claim floor_of(spot) != floor_of(other) or column_of(spot) != column_of(other)
+
+  // The chain crosses a whole floor, and then drops straight to the next.
+  claim if (spot + 1) % floor_width == 0 {
+    floor_of(spot + 1) == floor_of(spot) + 1 and column_of(spot + 1) == column_of(spot)
+  } else {
+    floor_of(spot + 1) == floor_of(spot) and (column_of(spot + 1) - column_of(spot)).abs() == 1
+  }
+}
+
+// Whether a step in this direction leads from one spot to the other. A ladder belongs to the spot
+// at its top.
+pub spec fn is_step(stages: [Stage], from: Size, direction: Direction, to: Size) -> Bool {
+  (down, across) = (floor_of(to) - floor_of(from), column_of(to) - column_of(from))
+  from < stages.size and to < stages.size and match direction {
+    :left => down == 0 and across == -1
+    :right => down == 0 and across == 1
+    :up => down == -1 and across == 0 and stages[to].has_ladder
+    :down => down == 1 and across == 0 and stages[from].has_ladder
+  }
+}
+
+// No step strands her.
+pub proof fn she_can_step_back(stages: [Stage], from: Size, direction: Direction) {
+  require from < stages.size
+
+  claim if step(stages, from, direction) is some(to) {
+    [Direction.left, :right, :up, :down].any(back => step(stages, to, back) == some(from))
+  }
 }
 
 // Where one step leads, or none if there's a wall or no ladder.
@@ -29,6 +67,12 @@ pub fn step(stages: [Stage], from: Size, direction: Direction) -> Size? {
   claim if result is some(to) {
     to < stages.size
       and (floor_of(to) - floor_of(from)).abs() + (column_of(to) - column_of(from)).abs() == 1
+  }
+
+  // She goes just where the direction and the ladders lead, and is never stopped if there's a way.
+  claim if result is some(to) { is_step(stages, from, direction, to) }
+  claim every to in 0..stages.size {
+    if is_step(stages, from, direction, to) { result == some(to) }
   }
 
   (floor, column) = (floor_of(from), column_of(from))
