@@ -88,6 +88,20 @@ pub fn Game.play(edit self, move: Move) {
   claim if succeeds { reaction.is_one_tick(old @reaction, @reaction, @stages) }
   claim if fails { identical(self, old self) }
 
+  // **On foot.** Only walking moves her, by one step, and she can take any step that there is.
+  claim if succeeds {
+    match move {
+      :walk(direction) => layout.is_step(old @stages, old @spot, direction, @spot)
+      else => @spot == old @spot
+    }
+  }
+
+  claim if move is :walk(direction) and old @reaction.status is :running {
+    succeeds == (layout.step(old @stages, old @spot, direction) is not none)
+  }
+
+  claim every at in 0..old @stages.size { @stages[at].has_ladder == (old @stages)[at].has_ladder }
+
   // **One place.** No part is copied or lost, and she only handles those that she's standing at.
   claim every part: Part { total(self, part) == total(old self, part) }
   claim @stages.size == old @stages.size
@@ -100,6 +114,17 @@ pub fn Game.play(edit self, move: Move) {
     if (old @stages)[at].part is some(:fuse | :candle) {
       @stages[at].part == (old @stages)[at].part
     }
+  }
+
+  // **Hands off.** A part stays in its stage while it fires, whoever fitted it, and nothing goes
+  // into a stage that the reaction has reached. The marble and the egg never come out.
+  claim @stages[old @reaction.front].part == (old @stages)[old @reaction.front].part
+  claim every at in 0..old @reaction.front {
+    @stages[at].part is none or @stages[at].part == (old @stages)[at].part
+  }
+
+  claim every at in 0..@stages.size {
+    if (old @stages)[at].part is some(:marble | :egg) { @stages[at].part == (old @stages)[at].part }
   }
 
   // **Scavenging.** A part that came with the machine stays in it until it has fired. After that

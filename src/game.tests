@@ -31,6 +31,15 @@ test "a hook can't be used once the reaction is on it" {
   expect after(needs_detour(), "g>>..1") fails Refusal.too_late
 }
 
+test "a detour that she hung can't be taken down while it fires" {
+  expect after(needs_detour(), "g>>1{".".repeat(each(1..12))}t") fails Refusal.firing
+}
+
+test "a part can't go back in a stage that the reaction has left behind" {
+  expect after(missing_skittle(), ">....t1") fails Refusal.too_late
+  expect after(needs_detour(), "g>>...1") fails Refusal.too_late
+}
+
 test "a burnt fuse can't be taken, but a fresh one does the job" {
   expect after(two_fuses(), ">g>>>1<...t") fails Refusal.spent
   expect after(two_fuses(), ">g>>>1.............").reaction.status is :cracked
