@@ -3,6 +3,7 @@ import ./layout { Direction }
 import ./machine { Stage }
 import ./parts { Part }
 import ./reaction { Reaction }
+import ./rules
 
 pub type Hand = first | second
 
@@ -39,6 +40,8 @@ pub type Game {
 // She starts beside the marble that she has just released.
 pub fn Game.new(take stages: List<Stage>) -> Game {
   require not stages.is_empty()
+
+  claim rules.is_start(result, old stages)
 
   Game { stages, reaction: Reaction.new(), spot: 0, hands: [none, none] }
 }
@@ -84,6 +87,10 @@ pub spec fn total(game: Game, part: Part) -> Int {
 
 // Makes the move, and then the machine moves on by a tick. It fails with a Refusal.
 pub fn Game.play(edit self, move: Move) {
+  // **Exactly the rules.** The claims after these say what must follow, however the rules change.
+  claim succeeds == rules.is_allowed(old self, move)
+  claim if succeeds { rules.is_move(old self, move, self) }
+
   // **One tick.** A move is one tick of the machine, and one that's refused changes nothing.
   claim if succeeds { reaction.is_one_tick(old @reaction, @reaction, @stages) }
   claim if fails { identical(self, old self) }

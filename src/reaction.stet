@@ -17,8 +17,13 @@ pub type Reaction {
 }
   claim (@status is :running) == (@ticks_left > 0)
 
-// The marble has just been released.
+pub spec fn is_just_released(reaction: Reaction) -> Bool {
+  reaction.front == 0 and reaction.motion is :roll and reaction.ticks_left == Part.marble.ticks
+}
+
 pub fn Reaction.new() -> Reaction {
+  claim is_just_released(result)
+
   Reaction {
     front: 0,
     motion: Part.marble.delivers,
