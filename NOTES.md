@@ -18,6 +18,7 @@
 - On a tick, her move comes before the machine's, so a gap that says "in 1" can still be filled.
 - A run is lost as soon as the reaction meets a gap or a part that wants another motion. Nothing restarts it.
 - She can't fit a part in a stage that the reaction has reached, and each spot of floor holds one part.
+- She can't put a part down at a stage that's open, since the same key fits it there. No solution or hint asks her to.
 - The marble and the egg can't be taken.
 - A detour also mends a gap that has its motions, and can be scavenged like any other part unless it burns.
 - A missing fuse is always lying somewhere on the floor. Another missing part may be gone for good, and then its twin has to be scavenged.

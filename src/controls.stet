@@ -2,9 +2,15 @@
 import ./forecast { Forecast }
 import ./game { Game, Hand, Move }
 import ./parts
+import ./rules
 
 // A hand's key fits its part if the stage is open, and otherwise puts it down.
 pub fn hand_move(game: Game, hand: Hand) -> Move {
+  // The key can do all that the rules let this hand do. Otherwise a machine's solution, or a hint,
+  // could need a move that the player can't make.
+  claim if rules.is_allowed(game, :fit(hand)) { result == :fit(hand) }
+  claim if rules.is_allowed(game, :drop(hand)) { result == :drop(hand) }
+
   if game.is_open_here() { :fit(hand) } else { :drop(hand) }
 }
 

@@ -10,10 +10,10 @@ pub type Hand = first | second
 pub type Move =
   | walk(Direction)
   | wait
-  | scavenge   // Takes the part out of the stage that she's at.
-  | pick_up    // Takes the part on the floor.
-  | fit(Hand)  // Any part goes in, even one that won't work there.
-  | drop(Hand)
+  | scavenge    // Takes the part out of the stage that she's at.
+  | pick_up     // Takes the part on the floor.
+  | fit(Hand)   // Any part goes in, even one that won't work there.
+  | drop(Hand)  // Not at an open stage, where the same key fits the part.
 
 pub type Refusal =
   | run_is_over
@@ -28,6 +28,7 @@ pub type Refusal =
   | stage_taken
   | too_late
   | floor_taken
+  | stage_open
 
 pub type Game {
   pub readonly stages: List<Stage>,
@@ -50,8 +51,12 @@ pub fn Game.is_running(self) -> Bool { @reaction.status is :running }
 
 pub fn Game.here(self) -> Stage { @stages[@spot] }
 
-// Whether a part could be fitted where she stands.
-pub fn Game.is_open_here(self) -> Bool { @here().part is none and not @reaction.has_reached(@spot) }
+// Whether a part could be fitted in this stage.
+pub fn Game.is_open(self, at: Size) -> Bool {
+  @stages[at].part is none and not @reaction.has_reached(at)
+}
+
+pub fn Game.is_open_here(self) -> Bool { @is_open(@spot) }
 
 pub fn Game.held(self, hand: Hand) -> Part? { @hands[Int(hand)] }
 
@@ -197,5 +202,6 @@ fn Game.fit(edit self, hand: Hand) {
 fn Game.drop(edit self, hand: Hand) {
   if @held(hand) is none { fail Refusal.hand_empty }
   if @here().spare is not none { fail Refusal.floor_taken }
+  if @is_open_here() { fail Refusal.stage_open }
   swap(edit @hands[Int(hand)], edit @stages[@spot].spare)
 }

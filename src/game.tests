@@ -62,6 +62,11 @@ test "she carries two parts at most, and each spot of floor holds one" {
   expect game.hands == [none, :boot] and game.stages[2].spare == :fuse
 }
 
+test "she can't put a part down at an open stage, until the reaction is on it" {
+  expect after(needs_detour(), "g>>.!") fails Refusal.stage_open
+  expect after(needs_detour(), "g>>..!").stages[2].spare == :tortoise
+}
+
 test "she can't use an empty hand, an empty floor or a full stage, or walk through a wall" {
   expect after(two_fuses(), each("1", "@")) fails Refusal.hand_empty
   expect after(two_fuses(), each("g", ">>>>t")) fails Refusal.nothing_there

@@ -1,4 +1,5 @@
 import ./game { Game }
+import ./machine { Stage, bolted, gap }
 import ./samples { missing_skittle, move_of }
 import ./week { Seed }
 
@@ -22,6 +23,20 @@ test "it finds a new way if she has left the known one" {
 test "if it's too late, it says how far to rewind" {
   expect advice_after(">>>>>").starts_with("rewind 2 ticks")
   expect advice_after("..........").starts_with("rewind 6 ticks")
+}
+
+test "it never says to put a part down where the hand's key would fit it" {
+  stages: List<Stage> = [
+    Stage { ..bolted(:marble), spare: :boot },
+    Stage { ..bolted(:honey), spare: :mug },
+    Stage { ..bolted(:honey), spare: :skittle },
+    gap(:skittle),
+    bolted(:egg),
+  ]
+  var history = History.new(Game.new(stages))
+  for letter in "g>g>>".chars { history.play(move_of(letter)) }
+  expect advice(history, replan(history, ">>g>1".char_list().map(move_of)))
+    == "go →, then put down the boot."
 }
 
 test "after any blunders, following the plan saves the egg" (seed: Seed, blunders: List<Move>) {

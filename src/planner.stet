@@ -77,7 +77,9 @@ fn Attempt.deliveries(self, hand: Hand, routes: Routes) -> List<Errand> {
   }
 
   if errands.is_empty() {
-    clear = List.filled_by(@game.stages.size, at => at).filter(at => @game.stages[at].spare is none)
+    clear = List
+      .filled_by(@game.stages.size, at => at)
+      .filter(at => @game.stages[at].spare is none and not @game.is_open(at))
     if clear.min_by(at => routes.distance(@game.spot, at)) is some(at) {
       errands.push(Errand { at, move: :drop(hand) })
     }

@@ -17,6 +17,7 @@ pub spec fn is_start(game: Game, stages: [Stage]) -> Bool {
 
 pub spec fn is_allowed(game: Game, move: Move) -> Bool {
   here = game.stages[game.spot]
+  is_open = here.part is none and game.spot > game.reaction.front
   has_free_hand = game.hands[0] is none or game.hands[1] is none
   game.reaction.status is :running and match move {
     :walk(direction) => any to in 0..game.stages.size {
@@ -25,10 +26,8 @@ pub spec fn is_allowed(game: Game, move: Move) -> Bool {
     :wait => true
     :scavenge => has_free_hand and is_loose(here, game.spot, game.reaction.front)
     :pick_up => has_free_hand and here.spare is not none
-    :fit(hand) => {
-      game.hands[Int(hand)] is not none and here.part is none and game.spot > game.reaction.front
-    }
-    :drop(hand) => game.hands[Int(hand)] is not none and here.spare is none
+    :fit(hand) => game.hands[Int(hand)] is not none and is_open
+    :drop(hand) => game.hands[Int(hand)] is not none and here.spare is none and not is_open
   }
 }
 

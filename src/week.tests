@@ -1,9 +1,11 @@
+import ./controls
 import ./reaction
 
 // Plays the solution, and checks the rules from the outside at each tick.
 fn expect_solved(puzzle: Puzzle) {
   var game = Game.new(puzzle.stages)
   for move in puzzle.solution {
+    if move is :fit(hand) | :drop(hand) { expect controls.hand_move(game, hand) == move }
     game.play(move)
     expect inventory(game) == inventory(Game.new(puzzle.stages))
   }
@@ -27,6 +29,12 @@ test "each day's machine is broken, and its solution saves the egg" {
 }
 
 test "any seed makes a machine" (seed: Seed) { expect_solved(make_puzzle(:tuesday, seed)) }
+
+test "the seeds whose solutions once put a part down at an open stage can be played with the keys" {
+  set_time_limit(120s)
+  (day, seed) = each((Day.wednesday, Seed(3670)), (Day.sunday, Seed(553)))
+  expect_solved(make_puzzle(day, seed))
+}
 
 test "a seed always makes the same machine, and another seed makes another" {
   expect make_puzzle(:monday, 7).stages == make_puzzle(:monday, 7).stages

@@ -32,6 +32,7 @@ pub fn refusal(reason: Refusal, game: Game) -> Str {
     :stage_taken => "There's a part in that stage already."
     :too_late => "The reaction has already been through here."
     :floor_taken => "There's a part on the floor here already."
+    :stage_open => "A part can't be put down in front of an open stage."
   }
 }
 
