@@ -5,6 +5,7 @@ import ./hint
 import ./history { History }
 import ./layout
 import ./puzzle { Puzzle }
+import ./rules
 import ./week { Day, Seed }
 
 pub type Phase =
@@ -29,10 +30,32 @@ pub type App {
   is_hinting: Bool = false,
   pub readonly refusal: Refusal? = none,  // Why the last thing that she tried didn't happen.
 }
+  // The run that's played and replayed begins at the marble of the machine that was checked.
+  claim rules.is_start(@history.at(0), @puzzle.stages)
+
+  // Only a run that has ended is replayed, and breakfast comes just when the egg has cracked.
+  claim match @phase {
+    :playing => @history.now.reaction.status is not :cracked
+    :cracked | :served => @history.now.reaction.status is :cracked
+    :replay(tick) => tick <= @history.tick() and @history.now.reaction.status is not :running
+  }
+
+  // Looking, hints and the replay take no time, and nor will anything else that isn't listed here.
+  claim every method except [
+    play,
+    stand_back,
+    rewind,
+    restart,
+    rewind_to,
+    next_day,
+    another_machine,
+  ] { @history == old @history and @puzzle == old @puzzle }
 
 pub fn App.new(day: Day, seed: Seed) -> App { App.of(day, seed, week.make_puzzle(day, seed)) }
 
 pub fn App.of(day: Day, seed: Seed, take puzzle: Puzzle) -> App {
+  claim result.puzzle == old puzzle and result.history.tick() == 0 and result.phase is :playing
+
   App { day, seed, history: History.new(Game.new(puzzle.stages)), plan: puzzle.solution, puzzle }
 }
 
@@ -50,7 +73,12 @@ pub fn App.shown_tick(self) -> Size {
   if @phase is :replay(tick) { tick } else { @history.tick() }
 }
 
-pub fn App.game(self) -> read Game { @history.at(@shown_tick()) }
+// The game to draw.
+pub fn App.game(self) -> read Game {
+  claim result == if @phase is :replay(tick) { @history.at(tick) } else { @history.now }
+
+  @history.at(@shown_tick())
+}
 
 // The spot to keep in sight: the inventor while she can act, and otherwise the reaction.
 pub fn App.focus(self) -> Size {
@@ -72,6 +100,12 @@ fn App.move_on(edit self) {
 }
 
 pub fn App.play(edit self, move: Move) {
+  claim if rules.is_allowed(old @history.now, move) {
+    @history.moves == old @history.moves + [move] and history.continues(@history, old @history)
+  } else {
+    @history == old @history
+  }
+
   @move_on()
   @history.play(move) catch refusal { @refusal = refusal }
   if @history.now.reaction.status is :cracked { @phase = :cracked }
@@ -98,18 +132,31 @@ pub fn App.can_stand_back(self) -> Bool {
 // Once nothing is left to repair, she waits for the egg, and the player goes straight to the
 // replay.
 pub fn App.stand_back(edit self) {
+  claim history.continues(@history, old @history)
+  claim every tick in (old @history).tick()..@history.tick() { @history.moves[tick] is :wait }
+  claim @history == old @history or @phase is :replay(0)
+
   if not @can_stand_back() { return }
   while @history.now.is_running() { @play(:wait) }
   @start_replay()
 }
 
 pub fn App.start_replay(edit self) {
+  claim @phase == if @history.now.reaction.status is :running { old @phase } else { :replay(0) }
+
   if @history.now.is_running() { return }
   @phase = :replay(0)
   @move_on()
 }
 
 pub fn App.advance_replay(edit self) {
+  // The replay skips no tick, and ends only after the last.
+  claim if old @phase is :replay(tick) and tick < @history.tick() {
+    @phase == :replay(tick + 1)
+  } else {
+    @phase is :playing | :served
+  }
+
   if @phase is :replay(tick) and tick < @history.tick() {
     @phase = :replay(tick + 1)
   } else {
@@ -122,16 +169,23 @@ pub fn App.end_replay(edit self) {
 }
 
 pub fn App.rewind(edit self) {
+  claim @history.tick() == max((old @history).tick() - 1, 0)
+  claim history.continues(old @history, @history)
+
   if @history.tick() > 0 { @rewind_to(@history.tick() - 1) }
 }
 
 pub fn App.restart(edit self) {
+  claim @history.tick() == 0 and @puzzle == old @puzzle and @phase is :playing
+
   @rewind_to(0)
   @plan = @puzzle.solution
   @is_hinting = false
 }
 
 fn App.rewind_to(edit self, tick: Size) {
+  proved require tick == 0 or tick < @history.tick()
+
   @history.rewind_to(tick)
   @phase = :playing
   @move_on()

@@ -37,6 +37,12 @@ pub fn History.at(self, tick: Size) -> read Game {
   if tick == @past.size { @now } else { @past[tick] }
 }
 
+// Whether `longer` is the run `shorter`, and then perhaps more.
+pub spec fn continues(longer: History, shorter: History) -> Bool {
+  shorter.moves.is_prefix_of(longer.moves)
+    and every tick in 0..=shorter.tick() { longer.at(tick) == shorter.at(tick) }
+}
+
 // It fails with a game.Refusal.
 pub fn History.play(edit self, move: Move) {
   // **Replay.** Each move adds one tick, and what has happened stays as it happened.
