@@ -22,6 +22,13 @@ const pause = 1200ms
 
 // This runs again after every key or timer, so it changes the state only inside a handler.
 pub fn show(edit app: App) {
+  // While a run is replayed, no key or timer changes it, or moves the replay on by more than a
+  // tick.
+  claim if old app.phase is :replay(tick) and old app.question is none {
+    app.history == old app.history
+      and if app.phase is :replay(shown) { shown == tick or shown == tick + 1 } else { true }
+  }
+
   draw(app)
   if app.is_reading_help { return show_help(edit app) }
   if app.question is some(leaving) { return confirm(edit app, leaving) }

@@ -1,5 +1,5 @@
 // A Session runs the view with no terminal.
-import ./game { Game }
+import ./game { Game, Move }
 import ./samples { missing_skittle, puzzle_of }
 
 const right = "\x1b[C"
@@ -89,6 +89,55 @@ test "a finished run is replayed tick by tick from marble to egg, and then serve
   }
 
   expect player.screen().contains("Breakfast is served") and player.screen().contains("1 repair")
+}
+
+table key_for(move: Move) -> Str {
+  :walk(:left)                    => "a"
+  :walk(:right)                   => "d"
+  :walk(:up)                      => "w"
+  :walk(:down)                    => "s"
+  :wait                           => "."
+  :scavenge                       => "t"
+  :pick_up                        => "g"
+  :fit(:first) or :drop(:first)   => "1"
+  :fit(:second) or :drop(:second) => "2"
+}
+
+// All but the last three lines, which offer keys, and so differ between a run and its replay.
+fn picture(screen: Str) -> Text {
+  lines = screen.lines()
+  lines[..lines.size - 3].join("\n")
+}
+
+// The floor and the column that she's drawn in, on a screen that shows the whole building.
+fn drawn_place(screen: Str) -> (Int, Int) {
+  building = screen.lines()[2..]
+  row = building.find_where(line => line.contains("Ö")) else panic("she isn't drawn")
+  (row / 6, building[row].cut_text("Ö").0.char_count() / 11)
+}
+
+test "the largest machine takes a key a tick, and its replay draws each tick as it was played" {
+  set_time_limit(120s)
+  var player = Player { app: App.new(:sunday, 553), session: ui.Session.new((80, 72)) }
+  var pictures: List<Text> = [picture(player.screen())], moves = copy player.app.puzzle.solution
+  while player.app.game().is_running() {
+    tick = player.app.history.tick()
+    if tick == moves.size { moves.push(:wait) }
+    screen = player.press(key_for(moves[tick]))
+    spot = player.app.game().spot
+    expect player.app.history.moves == moves[..tick + 1] and screen.contains("tick {tick + 1}")
+    expect drawn_place(screen) == (layout.floor_of(spot), layout.column_of(spot))
+    pictures.push(picture(screen))
+  }
+
+  expect pictures.size > 200
+  var screen = player.wait(pause)
+  for tick, played in pictures {
+    expect picture(screen) == played and screen.contains("tick {tick}")
+    screen = player.wait(if tick == 0 or tick == pictures.size - 1 { pause } else { replay_tick })
+  }
+
+  expect screen.contains("Breakfast is served") and screen.contains("21 repairs")
 }
 
 test "Enter lets the machine run only once it's sound" {
