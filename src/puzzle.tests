@@ -42,3 +42,25 @@ test "the part that was removed may lie on the floor, but no new one may" {
   puzzle = Puzzle.checked(whole_with(:skittle), stages, moves(">....t>>>1"))
   expect (puzzle is not none) == (spare is :skittle)
 }
+
+test "nor one with a ladder that the whole machine lacked" {
+  var stages = missing_skittle()
+  stages[2].has_ladder = true
+  expect Puzzle.checked(whole_with(:skittle), stages, moves(">....t>>>1")) is none
+}
+
+test "nor one that doesn't go from a marble to an egg, even if an egg would crack" {
+  stages = each<List<Part>>(
+    [:ramp, :skittle, :egg],
+    [:marble, :skittle, :egg, :dominoes],
+    [:marble, :skittle, :egg, :egg],
+    [],
+  ).map(bolted)
+  expect Puzzle.checked(stages, stages, []) is none
+}
+
+test "nor one whose egg has been taken out, even if she could put it back" {
+  whole = [bolted(:marble), bolted(:skittle), bolted(:egg)]
+  stages = [Stage { ..bolted(:marble), spare: :egg }, bolted(:skittle), machine.gap(:egg)]
+  expect Puzzle.checked(whole, stages, moves("g>>1")) is none
+}

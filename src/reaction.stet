@@ -88,11 +88,36 @@ fn response(stage: Stage, motion: Motion) -> (Motion, parts.Ticks)? {
   }
 }
 
+// The motion that leaves this stage, if the reaction gets that far.
+pub spec fn motion_from(stages: [Stage], at: Int) -> Motion {
+  if at <= 0 or at >= stages.size { return :roll }
+  if stages[at].part is some(part) { part.delivers } else { motion_from(stages, at - 1) }
+}
+
+// Whether every stage up to `last` accepts what its neighbor delivers.
+pub spec fn links_hold(stages: [Stage], last: Int) -> Bool {
+  last < stages.size and every at in 1..=last { accepts(stages[at], motion_from(stages, at - 1)) }
+}
+
 // Releases the marble, and lets the machine run with nobody touching it.
 pub fn run_untouched(stages: [Stage]) -> Reaction {
   require not stages.is_empty()
 
+  // It stops at the egg, or else at the first link that doesn't hold.
+  claim result.status is not :running and links_hold(stages, result.front)
+  claim (result.status is :cracked) == (stages[result.front].part is some(:egg))
+  claim result.status is :cracked or not links_hold(stages, result.front + 1)
+  claim terminates
+
   var reaction = Reaction.new()
-  while reaction.status is :running { reaction.tick(stages) }
+  while reaction.status is :running {
+    invariant links_hold(stages, reaction.front)
+    invariant reaction.status is not :running
+      or reaction.motion == motion_from(stages, reaction.front)
+    decreases (stages.size - reaction.front, reaction.ticks_left)
+
+    reaction.tick(stages)
+  }
+
   reaction
 }
