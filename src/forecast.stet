@@ -1,7 +1,9 @@
 // What lies ahead of the reaction: when it will reach each stage, and where it would stop.
-import ./game { Game }
+import ./game { Game, Move }
+import ./machine { Stage }
 import ./parts { Motion, Part }
 import ./reaction { hook_ticks }
+import ./rules
 
 // How many faults ahead a player is expected to think.
 const faults_in_mind = 3
@@ -16,11 +18,50 @@ pub fn Fault.is_mended_by(self, part: Part) -> Bool {
 // It looks past each fault as if that had been mended, with the part that was removed.
 pub type Forecast { pub readonly faults: List<Fault>, arrivals: List<Int> }
 
+spec fn duration(stage: Stage) -> Int {
+  if stage.part is some(part) {
+    part.ticks
+  } else if stage.mount is :gap(part) {
+    part.ticks
+  } else {
+    1
+  }
+}
+
+// What's left of the stage that's firing, and then all of those between it and this one.
+pub spec fn countdown(game: Game, at: Size) -> Int {
+  from = game.reaction.front + 1
+  if from <= at <= game.stages.size {
+    game.reaction.ticks_left + game.stages[from..at].sum(duration)
+  } else {
+    0
+  }
+}
+
+// While she walks or waits, a countdown goes down by one a tick. The reaction fires a stage, or
+// jams at it, on the move that she makes when it says 1.
+pub proof fn countdowns_keep_time(before: Game, move: Move, after: Game, at: Size) {
+  require move is :walk(_) | :wait, rules.is_move(before, move, after)
+  require before.reaction.front < at < before.stages.size
+
+  claim if after.reaction.status is :running {
+    countdown(after, at) == countdown(before, at) - 1
+      and (at == after.reaction.front) == (countdown(before, at) == 1)
+  }
+
+  claim if after.reaction.status is :jammed { countdown(before, before.reaction.front + 1) == 1 }
+}
+
 pub fn Forecast.new(game: Game) -> Forecast {
+  claim every at in 0..=game.stages.size { result.ticks_to_reach(at) == countdown(game, at) }
+
   ahead = game.reaction.front + 1
   var faults = List<Fault>(), arrivals = List.filled(ahead, 0)
   var motion = game.reaction.motion, ticks: Int = game.reaction.ticks_left
   for at in ahead..game.stages.size {
+    invariant arrivals.size == at and ticks == countdown(game, at)
+    invariant every earlier in 0..at { arrivals[earlier] == countdown(game, earlier) }
+
     arrivals.push(ticks)
     stage = game.stages[at]
     part = stage.part else stage.missing_part() else {

@@ -1,5 +1,7 @@
+import ./game { Hand }
 import ./machine { Stage, bolted, gap, hook }
 import ./samples { after, missing_skittle, needs_detour, two_fuses }
+import ./week { Day }
 
 test "a gap is a fault, with a countdown" {
   forecast = Forecast.new(after(missing_skittle(), ">."))
@@ -44,7 +46,27 @@ fn machine_of(links: [Link]) -> List<Stage> {
 }
 
 test "left alone, the machine does what the forecast says, on the very tick" (links: List<Link>) {
-  var game = Game.new(machine_of(links)), ticks = 0
+  expect_as_forecast(Game.new(machine_of(links)))
+}
+
+test "so does each day's machine, after every move of its solution or a wrong part" {
+  set_time_limit(120s)
+  puzzle = week.make_puzzle(each(Day.all), 4)
+  var game = Game.new(puzzle.stages)
+  for move in puzzle.solution {
+    for hand in Hand.all {
+      var astray = copy game
+      astray.play(:fit(hand)) catch _ { continue }
+      if astray.is_running() { expect_as_forecast(astray) }
+    }
+
+    game.play(move)
+    expect_as_forecast(game)
+  }
+}
+
+fn expect_as_forecast(take game: Game) {
+  var ticks = 0
   forecast = Forecast.new(game)
   while game.is_running() {
     game.play(:wait)
