@@ -30,6 +30,21 @@ test "each day's machine is broken, and its solution saves the egg" {
 
 test "any seed makes a machine" (seed: Seed) { expect_solved(make_puzzle(:tuesday, seed)) }
 
+test "each missing fuse is lying on the floor" {
+  set_time_limit(120s)
+  var missing = 0
+  for day in Day.all {
+    for seed in 10..13 {
+      stages = make_puzzle(day, Seed(seed)).stages
+      gaps = stages.count(stage => stage.mount is :gap(:fuse))
+      expect stages.count(stage => stage.spare is some(:fuse)) == gaps
+      missing += gaps
+    }
+  }
+
+  expect missing >= 10
+}
+
 test "the seeds whose solutions once put a part down at an open stage can be played with the keys" {
   set_time_limit(120s)
   (day, seed) = each((Day.wednesday, Seed(3670)), (Day.sunday, Seed(553)))
@@ -39,6 +54,23 @@ test "the seeds whose solutions once put a part down at an open stage can be pla
 test "a seed always makes the same machine, and another seed makes another" {
   expect make_puzzle(:monday, 7).stages == make_puzzle(:monday, 7).stages
   expect make_puzzle(:monday, 7).stages != make_puzzle(:monday, 8).stages
+}
+
+// Players pass seeds on, so a change to the builder or the planner shouldn't alter them unnoticed.
+test "Tuesday's seed 5 is the machine that README.md shows, and Sunday's seed 3 hasn't changed" {
+  set_time_limit(120s)
+  expect gaps_of(make_puzzle(:tuesday, 5))
+    == "6 skittle, 10 trapdoor, 11 seesaw, 16 ramp, 17 seesaw"
+  expect gaps_of(make_puzzle(:sunday, 3)).ends_with("63 mug, 70 lighter, 71 fuse, 75 boot")
+}
+
+fn gaps_of(puzzle: Puzzle) -> Text {
+  var gaps = List<Text>()
+  for at, stage in puzzle.stages {
+    if stage.missing_part() is some(part) { gaps.push("{at} {part.name}") }
+  }
+
+  gaps.join(", ")
 }
 
 test "the week ends on Sunday" {
