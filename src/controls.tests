@@ -1,3 +1,5 @@
+import ./machine { Stage, bolted, gap, hook }
+import ./parts { Part }
 import ./samples { after, missing_skittle, needs_detour, two_fuses }
 
 test "it fits whichever part works, and no other" {
@@ -21,4 +23,15 @@ test "a hand's key fits any part in an open stage, and drops it elsewhere" {
 test "a second press doesn't undo a repair, but it does take back a mistake" {
   expect natural_move(after(two_fuses(), ">g>>>1")) is none
   expect natural_move(after(two_fuses(), ">>g>>1")) == :scavenge
+}
+
+test "of all the parts, Space fits just those that do the job" {
+  held = each(Part.all.filter(part => part.life is not :fixture))
+  (stage, working) = each<(Stage, List<Part>)>(
+    (gap(:ramp), [:ramp, :honey]),
+    (gap(:skittle), [:skittle]),
+    (hook(:roll), [:honey]),
+  )
+  stages = [Stage { ..bolted(:marble), spare: held }, stage, bolted(:egg)]
+  expect (natural_move(after(stages, "g>")) == :fit(:first)) == working.has(held)
 }

@@ -29,6 +29,9 @@ pub fn show(edit app: App) {
       and if app.phase is :replay(shown) { shown == tick or shown == tick + 1 } else { true }
   }
 
+  // The machine never runs by the clock. It takes a key to change the run at all.
+  claim app.history == old app.history or ui.is_pressed returned true
+
   draw(app)
   if app.is_reading_help { return show_help(edit app) }
   if app.question is some(leaving) { return confirm(edit app, leaving) }

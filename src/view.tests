@@ -103,10 +103,10 @@ table key_for(move: Move) -> Str {
   :fit(:second) or :drop(:second) => "2"
 }
 
-// All but the last three lines, which offer keys, and so differ between a run and its replay.
+// The screen as far as her hands. What follows offers keys, so it differs in a replay.
 fn picture(screen: Str) -> Text {
-  lines = screen.lines()
-  lines[..lines.size - 3].join("\n")
+  (above, some(rest)) = screen.cut_text("Hands") else panic("her hands aren't shown")
+  above + rest.words().list().first_items(4).join(" ")
 }
 
 // The floor and the column that she's drawn in, on a screen that shows the whole building.
@@ -138,6 +138,56 @@ test "the largest machine takes a key a tick, and its replay draws each tick as 
   }
 
   expect screen.contains("Breakfast is served") and screen.contains("21 repairs")
+}
+
+// She has made this many of the moves that save Sunday's machine.
+fn Player.on_sunday(moves: Size) -> Player {
+  var app = App.new(:sunday, 553)
+  for move in copy app.puzzle.solution[..moves] { app.play(move) }
+  Player { app, session: ui.Session.new((80, 24)) }
+}
+
+test "late in a long run, only a move takes time, and leaving still asks first" {
+  set_time_limit(120s)
+  var player = Player.on_sunday(150)
+  before = player.app.history
+  for keys in ["?\r", "h", "]", "[", "\x1b[5~", "\x1b[6~", "p", "\r", "qn", "rn", "nn", "x"] {
+    _ = player.press(keys)
+    _ = player.wait(1h)
+    expect player.app.history == before and not player.session.has_quit()
+  }
+
+  expect player.press("u").contains("tick 149") and player.press("\x7f").contains("tick 148")
+  expect player.app.game() == before.at(148)
+}
+
+test "each arrow does what its letter does" {
+  set_time_limit(120s)
+  var player = Player.on_sunday(0)
+  moves = player.app.puzzle.solution
+  for move in moves {
+    player.session.send_keys(match move {
+      :walk(:up) => "\x1b[A"
+      :walk(:down) => "\x1b[B"
+      :walk(:right) => right
+      :walk(:left) => "\x1b[D"
+      else => key_for(move)
+    })
+  }
+
+  expect player.screen().contains("Every link is sound") and player.app.history.moves == moves
+  expect Direction.all.all(direction => moves.has(:walk(direction)))
+}
+
+test "on a small screen, the replay follows the reaction down the building" {
+  set_time_limit(120s)
+  var player = Player.on_sunday(0)
+  for move in copy player.app.puzzle.solution { player.app.play(move) }
+  expect player.press("\r").contains("─marble─")
+  while player.app.phase is :replay(tick) {
+    expect player.app.focus() == player.app.history.at(tick).reaction.front
+    player.app.advance_replay()
+  }
 }
 
 test "Enter lets the machine run only once it's sound" {
