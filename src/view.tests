@@ -54,6 +54,12 @@ test "the lines say what's needed, what she holds and what Space would do" {
   expect player.press(" ").contains("1 ●skittle■    2 empty")
 }
 
+test "each of the next faults has its own countdown, and says which floor it's on" {
+  var player = Player()
+  player.app = App.new(:tuesday, 5)
+  expect player.screen().contains("●skittle■ in 14   §trapdoor● in 21 ↓1   ●seesaw§ in 23 ↓1   +2")
+}
+
 test "a refusal is explained, until her next move" {
   var player = Player()
   expect player.press("d ").contains("can't be taken until it has fired")

@@ -13,3 +13,9 @@ test "the wrong part is pointed out, before and after it jams the machine" {
   expect said_at(after(two_fuses(), ">>g>>1")) == complaint
   expect jam(after(two_fuses(), ">>g>>1....")) == complaint
 }
+
+test "a fuse is said to be spent only once it has burnt" {
+  expect said_at(after(two_fuses(), ">g>>>1<."))
+    == "The fuse stage takes heat and gives heat, in 3 ticks."
+  expect said_at(after(two_fuses(), ">g>>>1<...")) == "The fuse has burnt, and is spent for good."
+}
