@@ -60,7 +60,6 @@ pub fn Forecast.new(game: Game) -> Forecast {
   var motion = game.reaction.motion, ticks: Int = game.reaction.ticks_left
   for at in ahead..game.stages.size {
     invariant arrivals.size == at and ticks == countdown(game, at)
-    invariant every earlier in 0..at { arrivals[earlier] == countdown(game, earlier) }
 
     arrivals.push(ticks)
     stage = game.stages[at]

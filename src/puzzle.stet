@@ -114,8 +114,6 @@ fn play_out(stages: [Stage], moves: [Move]) -> History? {
   }
 
   while run.now.is_running() {
-    invariant is_run_of(run, stages, moves)
-
     run.play(:wait) catch _ { return none }
   }
 

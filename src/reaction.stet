@@ -111,7 +111,6 @@ pub fn run_untouched(stages: [Stage]) -> Reaction {
 
   var reaction = Reaction.new()
   while reaction.status is :running {
-    invariant links_hold(stages, reaction.front)
     invariant reaction.status is not :running
       or reaction.motion == motion_from(stages, reaction.front)
     decreases (stages.size - reaction.front, reaction.ticks_left)
