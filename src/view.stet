@@ -26,6 +26,7 @@ pub fn show(edit app: App) {
   // tick.
   claim if old app.phase is :replay(tick) and old app.question is none {
     app.history == old app.history
+      and app.question is none
       and if app.phase is :replay(shown) { shown == tick or shown == tick + 1 } else { true }
   }
 
