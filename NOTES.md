@@ -10,14 +10,15 @@
 2. A spent fuse stays spent.
 3. Every part is in exactly one place: in the machine, on the floor or in one of her two hands. None is copied or lost.
 4. Each thing that she does moves the machine on by exactly one tick, and nothing else moves it. What she can't do costs nothing.
-5. She can't take a part out of the machine until it has fired, unless she fitted it herself.
+5. She can't take a part out of the machine until it has fired, unless she fitted it herself and the reaction hasn't reached it. She can't fit one in a stage that the reaction has reached.
 6. Every machine is one that ran to the egg, less some parts, and she can repair it in time.
 7. The replay shows the run just as it was played, from the marble on.
+8. Only walking moves her, by one spot a tick, and only a ladder takes her to another floor.
 
 ## Other rules
 - On a tick, her move comes before the machine's, so a gap that says "in 1" can still be filled.
 - A run is lost as soon as the reaction meets a gap or a part that wants another motion. Nothing restarts it.
-- She can't fit a part in a stage that the reaction has reached, and each spot of floor holds one part.
+- Each spot of floor holds one part.
 - She can't put a part down at a stage that's open, since the same key fits it there. No solution or hint asks her to.
 - The marble and the egg can't be taken.
 - A detour also mends a gap that has its motions, and can be scavenged like any other part unless it burns.
