@@ -19,6 +19,14 @@ test "the wrong part is still a fault, and so is a part that it would send the w
   expect Forecast.new(after(two_fuses(), ">>g>>1")).faults.map(fault => fault.at) == [4, 5]
 }
 
+test "a part that would send on the wrong motion is the fault, and not the stage after it" {
+  var stages = missing_skittle()
+  stages[4].part = :seesaw
+  forecast = Forecast.new(Game.new(stages))
+  expect forecast.faults.map(fault => fault.at) == [4]
+  expect Part.all.filter(part => forecast.wants(part)) == [:skittle]
+}
+
 test "a candle can stand in for a fuse" {
   fault = Forecast.new(Game.new(two_fuses())).faults[0]
   expect Part.all.filter(part => fault.is_mended_by(part)) == [:fuse, :candle]

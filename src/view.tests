@@ -286,3 +286,11 @@ test "the overview shows where a wanted part can be had" {
   var player = Player()
   expect player.press("dd...").contains("·+■─×0")
 }
+
+test "a wrong part doesn't change what's needed" {
+  var player = Player()
+  player.app = App.new(:tuesday, 5)
+
+  // She fits the skittle in the gap for the trapdoor.
+  expect player.press("dddgddsaa1").contains("§trapdoor● in 11   ●seesaw§ in 13   +2")
+}
