@@ -1,6 +1,9 @@
 import ./game { Hand }
 import ./machine { Stage, bolted, gap, hook }
-import ./samples { after, missing_skittle, needs_detour, two_fuses }
+import ./reaction
+import ./samples {
+  after, crowded_machines, every_filling, missing_skittle, needs_detour, two_fuses,
+}
 import ./week { Day }
 
 test "a gap is a fault, with a countdown" {
@@ -30,6 +33,24 @@ test "a part that would send on the wrong motion is the fault, and not the stage
 test "a candle can stand in for a fuse" {
   fault = Forecast.new(Game.new(two_fuses())).faults[0]
   expect Part.all.filter(part => fault.is_mended_by(part)) == [:fuse, :candle]
+}
+
+test "whatever she has fitted, putting right just the faults that are shown saves the egg" {
+  for stages in every_filling(crowded_machines()[each(0..3)]) {
+    forecast = Forecast.new(Game.new(stages))
+    expect forecast.faults.is_empty() == (reaction.run_untouched(stages).status is :cracked)
+
+    // A gap gets a part that's asked for, and a hook is cleared. She can't change any other stage.
+    var mended = copy stages
+    for fault in forecast.faults {
+      asked_for = Part.all.first_where(part => fault.is_mended_by(part))
+      expect stages[fault.at].mount is not :bolted
+      expect (asked_for is none) == (stages[fault.at].mount is :hook(_))
+      mended[fault.at].part = asked_for
+    }
+
+    expect reaction.run_untouched(mended).status is :cracked
+  }
 }
 
 type Link = fitting(u8) | misfit(Part) | missing | free

@@ -1,6 +1,7 @@
 // Small machines and moves that several modules' tests share.
 import ./game { Game, Move }
 import ./machine { Stage, bolted, gap, hook }
+import ./parts { Part }
 import ./puzzle { Puzzle }
 
 // Each letter is a move: < > ^ v walk, t takes, g grabs from the floor, 1 and 2 fit, ! and @ drop,
@@ -60,6 +61,36 @@ pub fn two_fuses() -> List<Stage> {
     bolted(:kettle),
     bolted(:egg),
   ]
+}
+
+// Gaps and hooks that stand close together, so that a part in one changes what the next gets. The
+// honey gives her time to walk to any of them.
+pub fn crowded_machines() -> List<List<Stage>> {
+  middles: List<List<Stage>> = [
+    [gap(:ramp), hook(:roll), gap(:skittle)],
+    [gap(:skittle), gap(:toaster), gap(:kettle)],
+    [hook(:roll), gap(:skittle), bolted(:spoon), gap(:skittle)],
+  ]
+  middles.map(middle => [bolted(:marble), bolted(:honey)] + middle + [bolted(:egg)])
+}
+
+pub const loose_parts: List<Part> = Part.all.filter(part => part.life is not :fixture)
+
+// The machine with any part, or none, in each of its gaps and hooks.
+pub fn every_filling(stages: List<Stage>) -> List<List<Stage>> {
+  var fillings: List<List<Stage>> = [stages]
+  for at, stage in stages {
+    if stage.mount is :bolted { continue }
+    for index in 0..fillings.size {
+      for part in loose_parts {
+        var filled = copy fillings[index]
+        filled[at].part = part
+        fillings.push(filled)
+      }
+    }
+  }
+
+  fillings
 }
 
 // The solution is in the letters of `move_of`.
