@@ -1,6 +1,6 @@
-// What lies ahead of the reaction: when it will reach each stage, and where it would stop.
+// What lies ahead of the reaction: when it will reach each stage, and what has to be put right.
 import ./game { Game, Move }
-import ./machine { Stage }
+import ./machine { Mount, Stage }
 import ./parts { Motion, Part }
 import ./reaction { hook_ticks }
 import ./rules
@@ -8,14 +8,19 @@ import ./rules
 // How many faults ahead a player is expected to think.
 const faults_in_mind = 3
 
-// A stage that won't fire. It's going to get `receives`, and ought to deliver `delivers`.
-pub data Fault { at: Size, receives: Motion, delivers: Motion }
+// A stage that has to be put right, and is going to get `receives`. A gap needs a part, and a hook
+// needs clearing. A bolted stage is a fault only once a wrong part has fired, and can't be mended.
+pub data Fault { at: Size, mount: Mount, receives: Motion }
 
 pub fn Fault.is_mended_by(self, part: Part) -> Bool {
-  part.life is not :fixture and part.accepts == @receives and part.delivers == @delivers
+  @mount is :gap(missing) and turns(part, @receives, missing.delivers)
 }
 
-// It looks past each fault as if that had been mended, with the part that was removed.
+fn turns(part: Part, from: Motion, into: Motion) -> Bool {
+  part.life is not :fixture and part.accepts == from and part.delivers == into
+}
+
+// It looks past each fault as if that had been put right.
 pub type Forecast { pub readonly faults: List<Fault>, arrivals: List<Int> }
 
 spec fn duration(stage: Stage) -> Int {
@@ -63,21 +68,40 @@ pub fn Forecast.new(game: Game) -> Forecast {
 
     arrivals.push(ticks)
     stage = game.stages[at]
-    part = stage.part else stage.missing_part() else {
-      ticks += hook_ticks
-      continue
+    ticks += if (stage.part else stage.missing_part()) is some(part) {
+      part.ticks
+    } else {
+      hook_ticks
     }
 
-    if stage.part is none or part.accepts != motion {
-      faults.push(Fault { at, receives: motion, delivers: part.delivers })
+    if stage.part is some(part) and does_its_job(game.stages, at, part, motion) {
+      motion = part.delivers
+    } else if not stage.is_empty_hook() {
+      faults.push(Fault { at, mount: stage.mount, receives: motion })
+      motion = stage.built_to_deliver(motion)
     }
-
-    motion = part.delivers
-    ticks += part.ticks
   }
 
   arrivals.push(ticks)
   Forecast { faults, arrivals }
+}
+
+// A part may deliver another motion than its stage was built to, if those after it make that good.
+fn does_its_job(stages: [Stage], at: Size, part: Part, motion: Motion) -> Bool {
+  part.accepts == motion
+    and (part.delivers == stages[at].built_to_deliver(motion)
+      or can_take(stages[at + 1..], part.delivers))
+}
+
+// Whether these stages can start from this motion, with the parts that are in them.
+fn can_take(stages: [Stage], motion: Motion) -> Bool {
+  stage = stages.first() else return true
+  match (stage.part, stage.mount) {
+    (some(part), :hook(_)) => part.accepts == motion and can_take(stages[1..], part.delivers)
+    (some(part), _) => does_its_job(stages, 0, part, motion)
+    (none, :hook(_)) => can_take(stages[1..], motion)
+    (none, _) => Part.all.any(part => turns(part, motion, stage.built_to_deliver(motion)))
+  }
 }
 
 // How many moves she has before the reaction reaches this stage. The last of them can be the

@@ -8,7 +8,7 @@ import ./week { Day }
 
 test "a gap is a fault, with a countdown" {
   forecast = Forecast.new(after(missing_skittle(), ">."))
-  expect forecast.faults == [Fault { at: 4, receives: :roll, delivers: :push }]
+  expect forecast.faults == [Fault { at: 4, mount: :gap(:skittle), receives: :roll }]
   expect forecast.ticks_to_reach(4) == 8 and forecast.ticks_until_fired(1) == 3
   expect forecast.ticks_to_crack() == 13
 }
@@ -18,8 +18,8 @@ test "a detour adds to the countdown" {
   expect Forecast.new(after(needs_detour(), "g>>1")).ticks_to_reach(4) == 14
 }
 
-test "the wrong part is still a fault, and so is a part that it would send the wrong motion" {
-  expect Forecast.new(after(two_fuses(), ">>g>>1")).faults.map(fault => fault.at) == [4, 5]
+test "the wrong part is still a fault, and the sound stage after it isn't" {
+  expect Forecast.new(after(two_fuses(), ">>g>>1")).faults.map(fault => fault.at) == [4]
 }
 
 test "a part that would send on the wrong motion is the fault, and not the stage after it" {
@@ -103,8 +103,12 @@ fn expect_as_forecast(take game: Game) {
   }
 
   if forecast.faults.first() is some(fault) {
-    expect game.reaction.status is :jammed and game.reaction.front + 1 == fault.at
-    expect ticks == forecast.ticks_to_reach(fault.at)
+    stopped_at = game.reaction.front + 1
+    expect game.reaction.status is :jammed and ticks == forecast.ticks_to_reach(stopped_at)
+
+    // A wrong part that takes the right motion fires, and jams the machine further on.
+    does_fire = game.stages[fault.at].part?.accepts == some(fault.receives)
+    expect if does_fire { stopped_at > fault.at } else { stopped_at == fault.at }
   } else {
     expect game.reaction.status is :cracked and ticks == forecast.ticks_to_crack()
   }

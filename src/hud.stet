@@ -1,7 +1,7 @@
 // The single lines above and below the picture of the machine.
 import extra/tui { Run, Style }
 import ./controls
-import ./forecast { Forecast }
+import ./forecast { Fault, Forecast }
 import ./game { Game, Hand }
 import ./layout
 import ./palette { danger, faint, good, hook_style, inventor_style, mark, plain, run, strong, tag }
@@ -41,18 +41,9 @@ fn has_wanted_part(game: Game, forecast: Forecast, at: Size) -> Bool {
 pub fn next_faults(game: Game, forecast: Forecast) -> List<Run> {
   var line: List<Run> = [run("Needs  ", faint)]
   for index, fault in forecast.next_faults() {
-    stage = game.stages[fault.at]
-    name = if stage.missing_part() is some(part) and fault.is_mended_by(part) {
-      part.name
-    } else {
-      "?"
-    }
-
     style = if index == 0 { danger } else { plain }
+    line.extend(need(fault, style))
     line.extend([
-      mark(fault.receives),
-      run(name, style),
-      mark(fault.delivers),
       run(" in {forecast.ticks_to_reach(fault.at)}", style),
       run("{floors_away(game, fault.at)}   ", faint),
     ])
@@ -62,6 +53,17 @@ pub fn next_faults(game: Game, forecast: Forecast) -> List<Run> {
   if unlisted > 0 { line.push(run("+{unlisted}", faint)) }
   if forecast.faults.is_empty() { line.push(run("nothing more!", good)) }
   line
+}
+
+fn need(fault: Fault, style: Style) -> List<Run> {
+  match fault.mount {
+    :gap(missing) => {
+      name = if fault.is_mended_by(missing) { missing.name } else { "?" }
+      [mark(fault.receives), run(name, style), mark(missing.delivers)]
+    }
+    :hook(_) => [run("bare hook", style)]
+    :bolted => [run("rewind! Jam", style)]
+  }
 }
 
 fn floors_away(game: Game, at: Size) -> Text {

@@ -25,6 +25,15 @@ pub fn Stage.missing_part(self) -> Part? {
   if @mount is :gap(part) { part } else { none }
 }
 
+// What a stage that's still to fire is meant to deliver, whatever she has fitted in it.
+pub fn Stage.built_to_deliver(self, received: Motion) -> Motion {
+  match @mount {
+    :bolted => (@part else panic("a bolted part stays until it has fired")).delivers
+    :gap(missing) => missing.delivers
+    :hook(_) => received
+  }
+}
+
 // Whether she has fitted a part here that doesn't do what the machine was built to do.
 pub fn Stage.holds_misfit(self) -> Bool {
   part = @part else return false

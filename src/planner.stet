@@ -73,7 +73,9 @@ fn Attempt.deliveries(self, hand: Hand, routes: Routes) -> List<Errand> {
   part = @game.held(hand) else return []
   var errands = List<Errand>()
   for at in [@use_for(part), @hook_for(part)] {
-    if at is some(target) { errands.push_unique(Errand { at: target, move: :fit(hand) }) }
+    if at is some(target) and @game.is_open(target) {
+      errands.push_unique(Errand { at: target, move: :fit(hand) })
+    }
   }
 
   if errands.is_empty() {

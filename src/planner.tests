@@ -29,6 +29,17 @@ test "a margin rules out a repair that's made at the last moment" {
   expect plan_for(Game.new(missing_skittle()), margin: 1) is none
 }
 
+test "it frees a hand to take out a wrong part, even if it needs all that she holds" {
+  stages: List<Stage> = [
+    Stage { ..bolted(:marble), spare: :skittle },
+    Stage { ..bolted(:honey), spare: :skittle },
+    bolted(:honey),
+    Stage { ..gap(:skittle), part: :boot },
+    bolted(:egg),
+  ]
+  expect is_saved_by_plan(after(stages, "g>g"))
+}
+
 test "it takes out a wrong part, and puts down a useless one" {
   slow: List<Stage> = [
     Stage { ..bolted(:marble), spare: :boot },

@@ -108,7 +108,7 @@ fn draw_stage(edit frame: Frame, x: Int, y: Int, game: Game, forecast: Forecast,
     }
 
     name = if open.is_mended_by(missing) { missing.name } else { "?" }
-    label = shelf(open.receives, name, open.delivers, style)
+    label = shelf(open.receives, name, missing.delivers, style)
   }
 
   if is_mirrored { label.reverse() }

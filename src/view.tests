@@ -1,6 +1,6 @@
 // A Session runs the view with no terminal.
 import ./game { Game, Move }
-import ./samples { missing_skittle, puzzle_of }
+import ./samples { missing_skittle, needs_detour, puzzle_of }
 
 const right = "\x1b[C"
 
@@ -293,4 +293,13 @@ test "a wrong part doesn't change what's needed" {
 
   // She fits the skittle in the gap for the trapdoor.
   expect player.press("dddgddsaa1").contains("§trapdoor● in 11   ●seesaw§ in 13   +2")
+}
+
+test "a wrong part on a hook has to come off, and once it has fired she has to rewind" {
+  var stages = needs_detour()
+  stages[1].spare = :mug
+  var player = Player()
+  player.app = App.of(:monday, 1, puzzle_of(stages, "g>>1<t>>>1"))
+  expect player.press("dgd1").contains("Needs  bare hook in 1   ●skittle■ in 5")
+  expect player.press(".").contains("Needs  rewind! Jam in 2   ●skittle■ in 4")
 }

@@ -41,9 +41,17 @@ pub fn stage_here(game: Game, forecast: Forecast) -> Text {
   stage = game.here()
   fault = forecast.fault_at(game.spot)
   match (stage.part, stage.mount) {
-    (some(part), _) if fault is some(wrong) => mismatch(part, wrong.receives)
+    (some(part), _) if fault is some(wrong) and part.accepts != wrong.receives => {
+      mismatch(part, wrong.receives)
+    }
+    (some(part), _) if fault is some(wrong) => {
+      wanted = stage.built_to_deliver(wrong.receives)
+      "The {part.name} stage gives {motion_noun(part.delivers)}, but should give {motion_noun(wanted)}."
+    }
     (some(part), _) => describe(part, game.reaction.has_fired(game.spot))
-    _ if fault is some(open) => "This gap needs a part that {job(open.receives, open.delivers)}."
+    (none, :gap(missing)) if fault is some(open) => {
+      "This gap needs a part that {job(open.receives, missing.delivers)}."
+    }
     (none, :hook(motion)) if game.is_open_here() => {
       detour = parts.detour_for(motion)
       "A hook for a detour. The {detour.name} would buy {detour.ticks - reaction.hook_ticks} ticks here."

@@ -1,4 +1,4 @@
-import ./samples { after, needs_detour, two_fuses }
+import ./samples { after, missing_skittle, needs_detour, two_fuses }
 
 fn said_at(game: Game) -> Text { stage_here(game, Forecast.new(game)) }
 
@@ -12,6 +12,12 @@ test "the wrong part is pointed out, before and after it jams the machine" {
   complaint = "The boot stage needs a pull, but gets heat."
   expect said_at(after(two_fuses(), ">>g>>1")) == complaint
   expect jam(after(two_fuses(), ">>g>>1....")) == complaint
+}
+
+test "so is a part that would send on the wrong motion" {
+  var stages = missing_skittle()
+  stages[4].part = :seesaw
+  expect said_at(after(stages, ">>>>")) == "The seesaw stage gives a pull, but should give a push."
 }
 
 test "a fuse is said to be spent only once it has burnt" {
