@@ -35,3 +35,24 @@ test "of all the parts, Space fits just those that do the job" {
   stages = [Stage { ..bolted(:marble), spare: held }, stage, bolted(:egg)]
   expect (natural_move(after(stages, "g>")) == :fit(:first)) == working.has(held)
 }
+
+test "nor does it undo a repair that works by other motions than the machine was built with" {
+  stages: List<Stage> = [
+    bolted(:marble),
+    Stage { ..gap(:ramp), part: :skittle },
+    Stage { ..gap(:skittle), part: :dominoes },
+    bolted(:egg),
+  ]
+  expect natural_move(after(stages, ">>")) is none
+}
+
+test "the detour for a hook is the one for the motion that it's going to get" {
+  stages: List<Stage> = [
+    Stage { ..bolted(:marble), spare: each(:honey, :tortoise) },
+    Stage { ..gap(:ramp), part: :skittle },
+    hook(:roll),
+    Stage { ..gap(:skittle), part: :dominoes },
+    bolted(:egg),
+  ]
+  expect (natural_move(after(stages, "g>>")) == :fit(:first)) == (stages[0].spare == :tortoise)
+}
