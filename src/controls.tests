@@ -1,6 +1,9 @@
 import ./machine { Stage, bolted, gap, hook }
 import ./parts { Part }
-import ./samples { after, missing_skittle, needs_detour, two_fuses }
+import ./reaction
+import ./samples {
+  after, crowded_machines, every_filling, loose_parts, missing_skittle, needs_detour, two_fuses,
+}
 
 test "it fits whichever part works, and no other" {
   expect natural_move(after(two_fuses(), ">>g<g>>>")) == :fit(:second)
@@ -56,3 +59,24 @@ test "the detour for a hook is the one for the motion that it's going to get" {
   ]
   expect (natural_move(after(stages, "g>>")) == :fit(:first)) == (stages[0].spare == :tortoise)
 }
+
+test "Space never spoils a sound machine, wherever she stands and whatever she holds" {
+  for stages in every_filling(crowded_machines()[each(0..3)]).filter(is_sound) {
+    for held in loose_parts {
+      var supplied = copy stages
+      supplied[0].spare = held
+      var game = after(supplied, "g")
+      for _ in 1..stages.size - 1 {
+        game.play(:walk(:right))
+        move = natural_move(game) else continue
+        var pressed = copy game
+        pressed.play(move) catch _ { continue }
+
+        // She's welcome to what has fired.
+        expect game.reaction.has_fired(game.spot) or is_sound(pressed.stages)
+      }
+    }
+  }
+}
+
+fn is_sound(stages: [Stage]) -> Bool { reaction.run_untouched(stages).status is :cracked }
