@@ -1,7 +1,6 @@
 // Works out which move the player means by a key that does several things.
 import ./forecast { Forecast }
 import ./game { Game, Hand, Move }
-import ./parts
 import ./rules
 
 // A hand's key fits its part if the stage is open, and otherwise puts it down.
@@ -19,7 +18,7 @@ pub fn hand_move(game: Game, hand: Hand) -> Move {
 pub fn natural_move(game: Game) -> Move? {
   forecast = Forecast.new(game)
   if hand_to_fit(game, forecast) is some(hand) { return :fit(hand) }
-  is_in_use = holds_sound_repair(game)
+  is_in_use = holds_sound_repair(game, forecast)
   spare = game.here().spare else return if is_in_use { none } else { :scavenge }
   prefers_stage = not is_in_use
     and game.why_stuck(game.spot) is none
@@ -29,10 +28,10 @@ pub fn natural_move(game: Game) -> Move? {
   if prefers_stage { :scavenge } else { :pick_up }
 }
 
-fn holds_sound_repair(game: Game) -> Bool {
+fn holds_sound_repair(game: Game, forecast: Forecast) -> Bool {
   not game.reaction.has_reached(game.spot)
     and game.why_stuck(game.spot) is none
-    and not game.here().holds_misfit()
+    and forecast.fault_at(game.spot) is none
 }
 
 // If both parts would work, a detour is kept for a hook.
@@ -40,7 +39,7 @@ fn hand_to_fit(game: Game, forecast: Forecast) -> Hand? {
   if not game.is_open_here() { return none }
   working = Hand.all.filter(
     hand => game.held(hand) is some(part) and match game.here().mount {
-      :hook(motion) => part == parts.detour_for(motion)
+      :hook(_) => forecast.detour_at(game.spot) == some(part)
       else => forecast.fault_at(game.spot) is some(fault) and fault.is_mended_by(part)
     }
   )

@@ -21,7 +21,11 @@ fn turns(part: Part, from: Motion, into: Motion) -> Bool {
 }
 
 // It looks past each fault as if that had been put right.
-pub type Forecast { pub readonly faults: List<Fault>, arrivals: List<Int> }
+pub type Forecast {
+  pub readonly faults: List<Fault>,
+  arrivals: List<Int>,
+  detours: Map<Size, Part>,
+}
 
 spec fn duration(stage: Stage) -> Int {
   if stage.part is some(part) {
@@ -61,13 +65,14 @@ pub fn Forecast.new(game: Game) -> Forecast {
   claim every at in 0..=game.stages.size { result.ticks_to_reach(at) == countdown(game, at) }
 
   ahead = game.reaction.front + 1
-  var faults = List<Fault>(), arrivals = List.filled(ahead, 0)
+  var faults = List<Fault>(), arrivals = List.filled(ahead, 0), detours = Map<Size, Part>()
   var motion = game.reaction.motion, ticks: Int = game.reaction.ticks_left
   for at in ahead..game.stages.size {
     invariant arrivals.size == at and ticks == countdown(game, at)
 
     arrivals.push(ticks)
     stage = game.stages[at]
+    if stage.is_empty_hook() { detours[at] = parts.detour_for(motion) }
     ticks += if (stage.part else stage.missing_part()) is some(part) {
       part.ticks
     } else {
@@ -83,7 +88,7 @@ pub fn Forecast.new(game: Game) -> Forecast {
   }
 
   arrivals.push(ticks)
-  Forecast { faults, arrivals }
+  Forecast { faults, arrivals, detours }
 }
 
 // A part may deliver another motion than its stage was built to, if those after it make that good.
@@ -111,6 +116,10 @@ pub fn Forecast.ticks_to_reach(self, at: Size) -> Int { @arrivals[at] }
 pub fn Forecast.ticks_until_fired(self, at: Size) -> Int { @arrivals[at + 1] }
 
 pub fn Forecast.ticks_to_crack(self) -> Int { @arrivals[@arrivals.size - 1] }
+
+// The detour that would work at this stage, if it's an empty hook that's ahead of the reaction. It
+// goes by the motion that's coming, which her repairs may have changed.
+pub fn Forecast.detour_at(self, at: Size) -> Part? { @detours.get(at) }
 
 // Whether this part would mend one of the next few faults.
 pub fn Forecast.wants(self, part: Part) -> Bool {

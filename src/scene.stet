@@ -97,7 +97,8 @@ fn draw_stage(edit frame: Frame, x: Int, y: Int, game: Game, forecast: Forecast,
     name = if pose is :fired and part.life is :burns { "ash" } else { part.name }
     label = shelf(part.accepts, name, part.delivers, style)
     if fault is not none { frame.put(x + 2, y, countdown, danger) }
-  } else if stage.mount is :hook(motion) {
+  } else if stage.mount is :hook(built_for) {
+    motion = forecast.detour_at(at)?.accepts else built_for
     style = if game.reaction.has_reached(at) { faint } else { hook_style }
     for row, line in ["┬", "│", "╰╯"] { frame.put(x + 4, y + row, line, style) }
     label = shelf(motion, "hook", motion, Style { ..style, reverse: at == game.reaction.front })

@@ -52,8 +52,7 @@ pub fn stage_here(game: Game, forecast: Forecast) -> Text {
     (none, :gap(missing)) if fault is some(open) => {
       "This gap needs a part that {job(open.receives, missing.delivers)}."
     }
-    (none, :hook(motion)) if game.is_open_here() => {
-      detour = parts.detour_for(motion)
+    _ if forecast.detour_at(game.spot) is some(detour) => {
       "A hook for a detour. The {detour.name} would buy {detour.ticks - reaction.hook_ticks} ticks here."
     }
     else => "This stage is empty, and the reaction has no more need of it."

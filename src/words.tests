@@ -1,4 +1,4 @@
-import ./samples { after, missing_skittle, needs_detour, two_fuses }
+import ./samples { after, crowded_machines, missing_skittle, needs_detour, two_fuses }
 
 fn said_at(game: Game) -> Text { stage_here(game, Forecast.new(game)) }
 
@@ -6,6 +6,12 @@ test "a gap and a hook say what they're for" {
   expect said_at(after(two_fuses(), ">>>>"))
     == "This gap needs a part that takes heat and gives heat."
   expect said_at(after(needs_detour(), ">>")).ends_with("The tortoise would buy 10 ticks here.")
+}
+
+test "a hook names the detour for the motion that it's going to get" {
+  var stages = copy crowded_machines()[0]
+  stages[2].part = :skittle
+  expect said_at(after(stages, ">>>")).ends_with("The tortoise would buy 10 ticks here.")
 }
 
 test "the wrong part is pointed out, before and after it jams the machine" {
