@@ -270,6 +270,15 @@ test "after a jam, a hint counts down the ticks to rewind" {
   expect player.press("u").contains("Hint: go →, then take the skittle.")
 }
 
+test "a hint never tells her to repeat a mistake that she has rewound" {
+  var player = Player()
+  player.app = App.new(:tuesday, 5)
+  expect player.press("dddgdgdd2h").contains("Hint: take the tortoise.")
+  expect not player.press("u").contains("Hint: fit the tortoise.")
+  expect not player.press("h").contains("Hint: fit the tortoise.")
+  expect player.screen().contains("Hint: ")
+}
+
 test "no keys break the game, on a screen of any size" (choices: List<u8>, columns: u8, rows: u8) {
   var player = Player()
   _ = player.screen()
