@@ -1,7 +1,7 @@
 // The state of the interface, and what the player can do to it. It knows nothing of keys or cells.
 import ./forecast { Forecast }
 import ./game { Game, Move, Refusal }
-import ./hint
+import ./hint { Plan }
 import ./history { History }
 import ./layout
 import ./puzzle { Puzzle }
@@ -26,7 +26,7 @@ pub type App {
   pub is_reading_help: Bool = false,
   pub question: Leaving? = none,
   pub readonly looking_at: Size? = none,  // The floor that the player has scrolled to.
-  plan: List<Move>,                       // The latest way that's known to save this machine.
+  plan: Plan,                             // The latest way that's known to save this machine.
   is_hinting: Bool = false,
   pub readonly refusal: Refusal? = none,  // Why the last thing that she tried didn't happen.
 }
@@ -56,7 +56,13 @@ pub fn App.new(day: Day, seed: Seed) -> App { App.of(day, seed, week.make_puzzle
 pub fn App.of(day: Day, seed: Seed, take puzzle: Puzzle) -> App {
   claim result.puzzle == old puzzle and result.history.tick() == 0 and result.phase is :playing
 
-  App { day, seed, history: History.new(Game.new(puzzle.stages)), plan: puzzle.solution, puzzle }
+  App {
+    day,
+    seed,
+    history: History.new(Game.new(puzzle.stages)),
+    plan: Plan.new(puzzle.solution),
+    puzzle,
+  }
 }
 
 // After Sunday, another week begins.
@@ -111,13 +117,13 @@ pub fn App.play(edit self, move: Move) {
   if @history.now.reaction.status is :cracked { @phase = :cracked }
 
   // A hint stays up while she's following it, until its errand is done.
-  is_on_plan = hint.shared_moves(@history, @plan) == @history.tick()
+  is_on_plan = @plan.followed_until(@history) == @history.tick()
   if not is_on_plan or move is not :walk(_) | :wait { @is_hinting = false }
 }
 
 pub fn App.ask_for_hint(edit self) {
   @move_on()
-  @plan = hint.replan(@history, @plan)
+  @plan = hint.replan(@history, @plan, @puzzle.solution)
   @is_hinting = true
 }
 
@@ -179,7 +185,6 @@ pub fn App.restart(edit self) {
   claim @history.tick() == 0 and @puzzle == old @puzzle and @phase is :playing
 
   @rewind_to(0)
-  @plan = @puzzle.solution
   @is_hinting = false
 }
 

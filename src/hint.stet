@@ -1,5 +1,4 @@
-// Advice for a player who's stuck. A plan here is a list of moves from the start of the run, after
-// which the machine has no faults.
+// Advice for a player who's stuck.
 import ./game { Move }
 import ./history { History }
 import ./layout { Direction }
@@ -7,23 +6,37 @@ import ./planner
 import ./routes { Routes }
 import ./words
 
-// Returns a plan that keeps as much of the run as it can. `known` is any plan for this machine.
-pub fn replan(history: History, known: [Move]) -> List<Move> {
+// Moves from the start of the run, after which the machine has no faults. The first `start` of them
+// are the player's own, mistakes and all, so only the rest are ever given as advice.
+pub type Plan { moves: List<Move>, start: Size }
+
+pub fn Plan.new(solution: [Move]) -> Plan { Plan { moves: copy solution, start: 0 } }
+
+// The tick at which the run leaves the plan, or has got to. It's none if that's before the advice
+// begins, as it is once she has rewound some of her own moves.
+pub fn Plan.followed_until(self, history: History) -> Size? {
+  var tick: Size = 0
+  while tick < history.tick() and @moves.get(tick) == some(history.moves[tick]) { tick += 1 }
+  if tick < @start { none } else { tick }
+}
+
+// Returns a plan that keeps as much of the run as it can, given the last one and the machine's own
+// solution.
+pub fn replan(history: History, take last: Plan, solution: [Move]) -> Plan {
+  var known = Plan.new(solution)
+  var left_at = known.followed_until(history) else panic("a solution is advice from the start")
+  if last.followed_until(history) is some(tick) and tick >= left_at {
+    (known, left_at) = (last, tick)
+  }
+
   routes = Routes.new(history.now.stages)
-  for tick in reverse shared_moves(history, known) + 1..=history.tick() {
+  for tick in reverse left_at + 1..=history.tick() {
     if planner.plan(history.at(tick), routes) is some(rest) {
-      return copy history.moves[..tick] + rest
+      return Plan { moves: copy history.moves[..tick] + rest, start: tick }
     }
   }
 
-  copy known
-}
-
-// How many moves the run and the plan begin with in common.
-pub fn shared_moves(history: History, plan: [Move]) -> Size {
-  var count: Size = 0
-  while count < history.tick() and plan.get(count) == some(history.moves[count]) { count += 1 }
-  count
+  known
 }
 
 table arrow(direction: Direction) -> Str {
@@ -34,14 +47,14 @@ table arrow(direction: Direction) -> Str {
 }
 
 // How far to rewind to get back on the plan, or else the plan's next errand.
-pub fn advice(history: History, plan: [Move]) -> Text {
-  astray = history.tick() - shared_moves(history, plan)
+pub fn advice(history: History, plan: Plan) -> Text? {
+  astray = history.tick() - try plan.followed_until(history)
   if astray > 0 {
     return "rewind {astray.with_noun("tick", "ticks")} with u. I see no way from here."
   }
 
   var game = copy history.now, path = "", waits = 0
-  for move in plan[history.tick()..] {
+  for move in plan.moves[history.tick()..] {
     match move {
       :walk(direction) => path.add(arrow(direction))
       :wait => waits += 1

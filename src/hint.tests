@@ -3,10 +3,15 @@ import ./machine { Stage, bolted, gap }
 import ./samples { missing_skittle, move_of }
 import ./week { Seed }
 
+fn first_advice(history: History, solution: Str) -> Text {
+  moves = solution.char_list().map(move_of)
+  advice(history, replan(history, Plan.new(moves), moves)) else panic("a new plan has advice")
+}
+
 fn advice_after(letters: Str) -> Text {
   var history = History.new(Game.new(missing_skittle()))
   for letter in letters.chars { history.play(move_of(letter)) }
-  advice(history, replan(history, ">....t>>>1".char_list().map(move_of)))
+  first_advice(history, ">....t>>>1")
 }
 
 test "it gives one errand at a time" {
@@ -35,8 +40,7 @@ test "it never says to put a part down where the hand's key would fit it" {
   ]
   var history = History.new(Game.new(stages))
   for letter in "g>g>>".chars { history.play(move_of(letter)) }
-  expect advice(history, replan(history, ">>g>1".char_list().map(move_of)))
-    == "go →, then put down the boot."
+  expect first_advice(history, ">>g>1") == "go →, then put down the boot."
 }
 
 test "after any blunders, following the plan saves the egg" (seed: Seed, blunders: List<Move>) {
@@ -47,10 +51,10 @@ test "after any blunders, following the plan saves the egg" (seed: Seed, blunder
     history.play(move) catch _ {}
   }
 
-  plan = replan(history, puzzle.solution)
-  history.rewind_to(shared_moves(history, plan))
-  for move in plan[history.tick()..] {
-    expect not advice(history, plan).starts_with("rewind")
+  plan = replan(history, Plan.new(puzzle.solution), puzzle.solution)
+  history.rewind_to(plan.followed_until(history) else panic("a new plan has advice"))
+  for move in plan.moves[history.tick()..] {
+    expect advice(history, plan)?.starts_with("rewind") == false
     history.play(move)
   }
 
