@@ -279,6 +279,13 @@ test "a hint never tells her to repeat a mistake that she has rewound" {
   expect player.screen().contains("Hint: ")
 }
 
+test "one wasted tick with time in hand doesn't make a hint give up" {
+  set_time_limit(120s)
+  var player = Player()
+  player.app = App.new(:sunday, 3)
+  expect player.press(".h").contains("Hint: pick up the lighter.")
+}
+
 test "no keys break the game, on a screen of any size" (choices: List<u8>, columns: u8, rows: u8) {
   var player = Player()
   _ = player.screen()
