@@ -1,7 +1,7 @@
 import ./game { Game }
 import ./machine { Stage, bolted, gap }
 import ./samples { missing_skittle, move_of }
-import ./week { Seed }
+import ./week { Day, Seed }
 
 fn first_advice(history: History, solution: Str) -> Text {
   moves = solution.char_list().map(move_of)
@@ -41,6 +41,37 @@ test "it never says to put a part down where the hand's key would fit it" {
   var history = History.new(Game.new(stages))
   for letter in "g>g>>".chars { history.play(move_of(letter)) }
   expect first_advice(history, ">>g>1") == "go →, then put down the boot."
+}
+
+// Whether all of the moves can be made, and then the egg cracks.
+fn saves_the_egg(take game: Game, moves: [Move]) -> Bool {
+  for move in moves {
+    game.play(move) catch _ { return false }
+  }
+
+  while game.is_running() { game.play(:wait) }
+  game.reaction.status is :cracked
+}
+
+test "it never says to rewind after dawdling, if the rest of the solution would still work" {
+  set_time_limit(120s)
+  puzzle = week.make_puzzle(each(Day.tuesday, :thursday, :friday), each(3, 6))
+  dawdling = each(".", "<>", "..").char_list().map(move_of)
+  var history = History.new(Game.new(puzzle.stages)), tried = 0
+  for tick, move in puzzle.solution {
+    if saves_the_egg(history.now, dawdling + copy puzzle.solution[tick..]) {
+      var late = copy history
+      for wasted in dawdling { late.play(wasted) }
+      plan = replan(late, Plan.new(puzzle.solution), puzzle.solution)
+      expect advice(late, plan)?.starts_with("rewind") == false
+      expect saves_the_egg(late.now, plan.moves[late.tick()..])
+      tried += 1
+    }
+
+    history.play(move)
+  }
+
+  expect tried > 0
 }
 
 test "after any blunders, following the plan saves the egg" (seed: Seed, blunders: List<Move>) {
