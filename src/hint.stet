@@ -31,9 +31,11 @@ pub fn replan(history: History, take last: Plan, solution: [Move]) -> Plan {
 
   routes = Routes.new(history.now.stages)
   for tick in reverse left_at + 1..=history.tick() {
-    if planner.plan(history.at(tick), routes) is some(rest) {
-      return Plan { moves: copy history.moves[..tick] + rest, start: tick }
-    }
+    game = history.at(tick)
+    rest = planner.plan(game, routes)
+      else planner.catch_up(game, routes, history.at(left_at), known.moves[left_at..])
+      else continue
+    return Plan { moves: copy history.moves[..tick] + rest, start: tick }
   }
 
   known

@@ -56,10 +56,11 @@ fn saves_the_egg(take game: Game, moves: [Move]) -> Bool {
 test "it never says to rewind after dawdling, if the rest of the solution would still work" {
   set_time_limit(120s)
   puzzle = week.make_puzzle(each(Day.tuesday, :thursday, :friday), each(3, 6))
-  dawdling = each(".", "<>", "..").char_list().map(move_of)
   var history = History.new(Game.new(puzzle.stages)), tried = 0
   for tick, move in puzzle.solution {
-    if saves_the_egg(history.now, dawdling + copy puzzle.solution[tick..]) {
+    for letters in [".", "<>", ".."] {
+      dawdling = letters.char_list().map(move_of)
+      if not saves_the_egg(history.now, dawdling + copy puzzle.solution[tick..]) { continue }
       var late = copy history
       for wasted in dawdling { late.play(wasted) }
       plan = replan(late, Plan.new(puzzle.solution), puzzle.solution)

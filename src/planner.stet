@@ -42,8 +42,47 @@ pub fn plan(game: Game, routes: Routes, margin: Int = 0) -> List<Move>? {
   none
 }
 
+// Tries to finish a plan that she has strayed from: `moves` would have left `origin` with no
+// faults. It runs their errands from where she is now, and skips those that she has done or can't
+// do.
+pub fn catch_up(game: Game, routes: Routes, take origin: Game, moves: [Move]) -> List<Move>? {
+  var attempt = Attempt { game, moves: [], forecast: Forecast.new(game) }
+  for move in moves {
+    if attempt.forecast.faults.is_empty() { break }
+    if attempt.same_errand(origin, move) is some(errand)
+        and attempt.after(errand, routes, 0) is some(next) {
+      attempt = next
+    }
+
+    origin.play(move) catch _ { panic("the plan works") }
+  }
+
+  if attempt.forecast.faults.is_empty() { attempt.moves } else { none }
+}
+
+// The errand that handles the same part at the same spot as this move did in `origin`.
+fn Attempt.same_errand(self, origin: Game, move: Move) -> Errand? {
+  (at, stage) = (origin.spot, @game.stages[origin.spot])
+  same: Move = match move {
+    :fit(hand) => :fit(try @hand_with(origin.held(hand)))
+    :drop(hand) => :drop(try @hand_with(origin.held(hand)))
+    :scavenge
+      if stage.part == origin.here().part and (stage.holds_misfit() or @needs(stage.part)) => move
+    :pick_up if stage.spare == origin.here().spare and @needs(stage.spare) => move
+    else => return none
+  }
+
+  Errand { at, move: same }
+}
+
+fn Attempt.hand_with(self, part: Part?) -> Hand? {
+  Hand.all.first_where(hand => @game.held(hand) == part)
+}
+
+fn Attempt.needs(self, found: Part?) -> Bool { found is some(part) and @use_for(part) is not none }
+
 fn Attempt.promise(self) -> Int {
-  useful = @game.hands.count(held => held is some(part) and @use_for(part) is not none)
+  useful = @game.hands.count(held => @needs(held))
   @forecast.ticks_to_crack() + errand_ticks * (useful - 2 * @forecast.faults.size)
 }
 
