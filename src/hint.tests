@@ -43,6 +43,14 @@ test "it never says to put a part down where the hand's key would fit it" {
   expect first_advice(history, ">>g>1") == "go →, then put down the boot."
 }
 
+test "after a wrong part is fitted, it says to take that out, if there's time" {
+  puzzle = week.make_puzzle(:tuesday, 22)
+  var history = History.new(Game.new(puzzle.stages))
+  for move in copy puzzle.solution[..22] + [:fit(:first)] { history.play(move) }
+  plan = replan(history, Plan.new(puzzle.solution), puzzle.solution)
+  expect advice(history, plan) == "take the ramp."
+}
+
 // Whether all of the moves can be made, and then the egg cracks.
 fn saves_the_egg(take game: Game, moves: [Move]) -> Bool {
   for move in moves {

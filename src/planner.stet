@@ -83,7 +83,11 @@ fn Attempt.needs(self, found: Part?) -> Bool { found is some(part) and @use_for(
 
 fn Attempt.promise(self) -> Int {
   useful = @game.hands.count(held => @needs(held))
-  @forecast.ticks_to_crack() + errand_ticks * (useful - 2 * @forecast.faults.size)
+
+  // A fault takes two errands, to fetch a part and fit it, and a wrong part takes two more, to pull
+  // it out and be rid of it.
+  wrong = @forecast.faults.count(fault => @game.stages[fault.at].part is not none)
+  @forecast.ticks_to_crack() + errand_ticks * (useful - 2 * (@forecast.faults.size + wrong))
 }
 
 // The first stage where this part would help.
