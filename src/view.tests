@@ -241,6 +241,13 @@ test "a stray key doesn't throw a run away" {
   expect player.session.has_quit() == (key == "q") and (player.app.seed == 2) == (key == "n")
 }
 
+test "q asks first while a jam is replayed, since the run can still be rewound" {
+  var player = Player()
+  expect player.press("{".".repeat(10)}p").contains("Replay")
+  expect player.press("q").contains("y yes") and not player.session.has_quit()
+  expect player.press("nu").contains("tick 9")
+}
+
 test "the help page stops the game until it's closed" {
   var player = Player()
   expect player.press("?d").contains("Press Enter to play.")
