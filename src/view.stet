@@ -33,6 +33,13 @@ pub fn show(edit app: App) {
   // The machine never runs by the clock. It takes a key to change the run at all.
   claim app.history == old app.history or ui.is_pressed returned true
 
+  // A run that she could still win is never lost by quitting, unless she has been asked.
+  claim if old app.question is none
+      and old app.history.moves.size > 0
+      and old app.history.now.reaction.status is not :cracked {
+    ui.quit never called
+  }
+
   draw(app)
   if app.is_reading_help { return show_help(edit app) }
   if app.question is some(leaving) { return confirm(edit app, leaving) }
