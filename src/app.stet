@@ -70,8 +70,11 @@ pub fn App.next_day(edit self) {
   self = if @day.next() is some(day) { App.new(day, @seed) } else { App.new(:monday, @seed +% 1) }
 }
 
-// Whether there's a run under way, which the player would be sorry to lose.
-pub fn App.is_mid_run(self) -> Bool { @phase is :playing and @history.tick() > 0 }
+// Whether there's a run under way, which the player would be sorry to lose. A jam can still be
+// rewound.
+pub fn App.is_mid_run(self) -> Bool {
+  @history.tick() > 0 and @history.now.reaction.status is not :cracked
+}
 
 pub fn App.another_machine(edit self) { self = App.new(@day, @seed +% 1) }
 

@@ -23,10 +23,10 @@ const pause = 1200ms
 // This runs again after every key or timer, so it changes the state only inside a handler.
 pub fn show(edit app: App) {
   // While a run is replayed, no key or timer changes it, or moves the replay on by more than a
-  // tick.
-  claim if old app.phase is :replay(tick) and old app.question is none {
+  // tick. The only question that it can open is whether to quit.
+  claim if old app.phase is :replay(tick) and old app.question is none | some(:quit) {
     app.history == old app.history
-      and app.question is none
+      and app.question is none | some(:quit)
       and if app.phase is :replay(shown) { shown == tick or shown == tick + 1 } else { true }
   }
 

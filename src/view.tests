@@ -245,7 +245,9 @@ test "q asks first while a jam is replayed, since the run can still be rewound" 
   var player = Player()
   expect player.press("{".".repeat(10)}p").contains("Replay")
   expect player.press("q").contains("y yes") and not player.session.has_quit()
-  expect player.press("nu").contains("tick 9")
+  _ = player.wait(1h)
+  expect player.press("n").contains("Replay") and player.wait(pause).contains("tick 1")
+  expect player.press("\ru").contains("tick 9")
 }
 
 test "the help page stops the game until it's closed" {
