@@ -31,3 +31,26 @@ test "a fuse is said to be spent only once it has burnt" {
     == "The fuse stage takes heat and gives heat, in 3 ticks."
   expect said_at(after(two_fuses(), ">g>>>1<...")) == "The fuse has burnt, and is spent for good."
 }
+
+// What she's told when this move is refused.
+fn told(take game: Game, move: Move) -> Text {
+  game.play(move) catch reason { return "{refusal(reason, game)}" }
+  ""
+}
+
+test "she isn't told to wait for a fuse, which can never be taken" {
+  expect told(after(two_fuses(), each(">>>", ">>>....")), :scavenge)
+    == "That burns as it fires, so it can never be taken."
+}
+
+test "she isn't told to press 1 or 2 where that would fit a part, or be refused" {
+  var stages = two_fuses()
+  stages[4].spare = :ramp
+  expect told(after(stages, each(">g>g>", ">g>g>>")), :pick_up)
+    == "Her hands are full, and a part can't be put down here. Try another spot."
+}
+
+test "she isn't told that the right part won't work" {
+  expect told(after(two_fuses(), ">g>>>"), each(:scavenge, :pick_up))
+    == "There's nothing here to take."
+}
