@@ -1,4 +1,7 @@
-import ./samples { after, crowded_machines, missing_skittle, needs_detour, two_fuses }
+import ./controls
+import ./game { Hand }
+import ./samples { after, crowded_machines, missing_skittle, move_of, needs_detour, two_fuses }
+import ./week { Day }
 
 fn said_at(game: Game) -> Text { stage_here(game, Forecast.new(game)) }
 
@@ -53,4 +56,33 @@ test "she isn't told to press 1 or 2 where that would fit a part, or be refused"
 test "she isn't told that the right part won't work" {
   expect told(after(two_fuses(), ">g>>>"), each(:scavenge, :pick_up))
     == "There's nothing here to take."
+}
+
+fn expect_true_advice(game: Game, advice: Str) {
+  if advice.contains("Press . to wait") {
+    var later = copy game
+    while later.is_running() and not later.reaction.has_fired(game.spot) { later.play(:wait) }
+    expect game.here().part?.life == :reusable
+    expect not later.is_running() or later.why_stuck(game.spot) is none
+  }
+
+  for hand in Hand.all {
+    outcome = action(game, controls.hand_move(game, hand)) else ""
+    if advice.contains("Press 1 or 2 to put") { expect outcome.starts_with("put down") }
+    if advice.contains("Nothing that she holds") and game.held(hand) is some(part) {
+      expect outcome.starts_with("fit")
+      expect Forecast.new(game).fault_at(game.spot)?.is_mended_by(part) != true
+      expect Forecast.new(game).detour_at(game.spot) != some(part)
+    }
+  }
+}
+
+test "what a refusal tells her is true, all through a day's run" {
+  set_time_limit(120s)
+  puzzle = week.make_puzzle(each(Day.tuesday, :thursday, :saturday), each(1, 2))
+  var game = Game.new(puzzle.stages)
+  for move in puzzle.solution {
+    for letter in "<>^vtg12!@".chars { expect_true_advice(game, told(game, move_of(letter))) }
+    game.play(move)
+  }
 }
