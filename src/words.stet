@@ -1,4 +1,5 @@
 // The sentences that tell the player what's going on.
+import ./controls
 import ./forecast { Forecast }
 import ./game { Game, Move, Refusal }
 import ./parts { Motion, Part }
@@ -19,12 +20,18 @@ pub fn refusal(reason: Refusal, game: Game) -> Str {
   match reason {
     :run_is_over => "The machine has stopped."
     :no_way => "She can't go that way. Only a ladder leads to another floor."
-    :nothing_there if game.is_open_here() and game.hands.any(held => held is not none) => {
-      "Nothing that she holds would work here. Press 1 or 2 to fit a part anyway."
+    :nothing_there if has_only_wrong_parts(game) => {
+      "Nothing that she holds belongs here. Press 1 or 2 to fit a part anyway."
     }
     :nothing_there => "There's nothing here to take."
+    :hands_full if action(game, :drop(:first)) is none => {
+      "Her hands are full, and a part can't be put down here. Try another spot."
+    }
     :hands_full => "Her hands are full. Press 1 or 2 to put a part down."
     :hand_empty => "That hand is empty."
+    :not_fired | :firing if game.here().part?.life == :burns => {
+      "That burns as it fires, so it can never be taken."
+    }
     :not_fired => "That can't be taken until it has fired. Press . to wait a tick."
     :firing => "That's still firing. Press . to wait a tick."
     :spent => "It's only ash now. What has burnt stays burnt."
@@ -34,6 +41,12 @@ pub fn refusal(reason: Refusal, game: Game) -> Str {
     :floor_taken => "There's a part on the floor here already."
     :stage_open => "A part can't be put down in front of an open stage."
   }
+}
+
+fn has_only_wrong_parts(game: Game) -> Bool {
+  game.is_open_here()
+    and game.hands.any(held => held is not none)
+    and controls.natural_move(game) is not some(:fit(_))
 }
 
 // What the stage that she's at is for.

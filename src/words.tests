@@ -54,6 +54,8 @@ test "she isn't told to press 1 or 2 where that would fit a part, or be refused"
 }
 
 test "she isn't told that the right part won't work" {
+  expect told(after(two_fuses(), ">>g>>"), :scavenge)
+    .starts_with("Nothing that she holds belongs here.")
   expect told(after(two_fuses(), ">g>>>"), each(:scavenge, :pick_up))
     == "There's nothing here to take."
 }
