@@ -70,20 +70,21 @@ The line under the title is the whole chain: `×` is a gap, `∪` a hook, `+` a 
 - A fuse or a candle that has been lit stays where it burnt, and the reaction never returns to it.
 - A part that came with the machine stays in it until it has fired. No part comes out while it's firing, whoever fitted it, and the marble and the egg never do. With a hand free, she can always take a reusable part that the reaction has left behind.
 - She can always fit a part in an empty stage that the reaction hasn't reached, and never in one that it has. Whenever the rules let a hand fit or drop its part, that's the move that's chosen for the hand's key.
-- While she walks or waits, each countdown goes down by one a tick, and the reaction arrives on the move that she makes when it says 1, unless it has stopped short. Which stages are marked as faults is only tested.
+- While she walks or waits, each countdown goes down by one a tick, and the reaction arrives on the move that she makes when it says 1, unless it has stopped short. Which stages are marked as faults, and which parts they ask for, are only tested.
 
 **For every run, however long:**
 - Its record begins at the marble of the machine that was checked, and each tick in it is what one allowed move made of the tick before. Rewinding restores the previous tick exactly.
 - Only a key changes the run, and never a timer. Looking at other floors, asking for a hint and replaying take no time. That a key makes one move, and which, is only tested.
-- Only a run that has ended is replayed, and breakfast is served only if the egg cracked.
+- Only a run that has ended is replayed, and breakfast is served only if the egg cracked. That a cracked egg starts the replay is only tested.
+- `q` never quits a run that's under way or jammed without asking first. What the answers do, and that `r` and `n` ask too, are only tested.
 - The replay starts at the marble, and each step of it goes to the very next tick of the record, until the last. No key or timer changes the run meanwhile, or jumps over a tick. That the timer keeps the replay going, and that nothing but the player cuts it short, are only tested.
 
 **Checked as each machine is made:** the whole machine runs from its marble to its egg, the one that you play is that one less some parts, and a list of allowed moves repairs it in time. It's proved that no puzzle can skip this check, and that any which passes it has all three. A machine that failed it would stop the game with a panic. That the builder and the planner never propose one is only tested.
 
 **Only tested,** besides what's named above:
-- That the search for a machine ends (Sunday's took about half a second at worst, over 300 seeds), that a seed keeps its machine, and that a missing fuse lies on the floor.
+- That the search for a machine ends (Sunday's took about half a second at worst, over 3,000 seeds), that a seed keeps its machine, and that a missing fuse lies on the floor.
 - All that's drawn, since the proofs stop at the tick that's chosen for drawing. One test plays Sunday's machine by its keys, and compares each picture of the replay with the one that was played.
-- What Space does, that Enter lets only a sound machine run, the question before leaving a run, and the report at breakfast.
+- What Space does, that Enter lets only a sound machine run, what a refusal advises, and the report at breakfast.
 - The hints. A hint can miss a way that exists, and then asks you to rewind further than you need to.
 
 Most of the proofs are about calls that return, so they don't rule out a panic. Indexes and sums are proved or checked at run time.
