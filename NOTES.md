@@ -1,10 +1,9 @@
 # Notes
 
 ## Open questions about the spec
-- **May a run be rewound?** The spec doesn't say. It may, since a long machine would otherwise be lost to one wrong step. Rewinding takes the whole world back to an earlier tick, so "spent fuses stay spent" holds along any one run, and no fuse is ever gained by it.
-- **Does anything but walking take time?** The spec only names steps. Here taking, fitting, dropping and waiting each take one tick too.
-- **Where can a detour go?** At the hooks, which are stages that are left free for one. An empty hook passes on whatever motion it gets.
-- **Must a hint find every way that's left?** It doesn't. Once she has left the known plan, it tries the likely errands and the rest of that plan, and if neither works it asks her to rewind. A full search would never ask for more than is needed, but could be slow on a large machine.
+- **Is a book that only knows her place empty?** The ticket doesn't say. It is: until it has a run or a best, the help page opens, and a start with no arguments takes a fresh Monday.
+- **Should `q` ask when only a best isn't saved?** It asks "as today", which is only for a run that's under way. So at breakfast the screen says "Not saved", and `q` quits.
+- **How does she get rid of damage?** The game never overwrites it, so that run or best goes unsaved until she moves the file away herself.
 
 ## Rules that must always hold
 1. A part fires when its neighbor delivers the kind of motion that it accepts, and never otherwise.
@@ -15,8 +14,16 @@
 6. Every machine is one that ran to the egg, less some parts, and she can repair it in time.
 7. The replay shows the run just as it was played, from the marble on.
 8. Only walking moves her, by one spot a tick, and only a ladder takes her to another floor.
+9. A run that comes out of the book is the very run that went in, tick for tick, on the same machine.
+10. A best never gets worse, and never has more stars than it earned.
+11. Nothing to do with the book moves the machine on.
+12. Whatever is damaged in the book is never played, replayed or overwritten.
 
 ## Other rules
+- She may rewind. That takes the whole world back to an earlier tick, so "spent fuses stay spent" holds along any one run, and no fuse is ever gained by it.
+- Taking, fitting, dropping and waiting each take one tick, as walking does.
+- Detours go on the hooks, which are stages that are left free for one. An empty hook passes on whatever motion it gets.
+- A hint needn't find every way. Once she has left the known plan, it tries the likely errands and the rest of that plan, and if neither works it asks her to rewind.
 - On a tick, her move comes before the machine's, so a gap that says "in 1" can still be filled.
 - A run is lost as soon as the reaction meets a gap or a part that wants another motion. Nothing restarts it.
 - The "Needs" line and the green parts cover the next three faults.
@@ -27,6 +34,13 @@
 - The marble and the egg can't be taken.
 - A detour also mends a gap that has its motions, and can be scavenged like any other part unless it burns.
 - A missing fuse is always lying somewhere on the floor. Another missing part may be gone for good, and then its twin has to be scavenged.
-- Quitting, starting again or changing machines in the middle of a run asks first. A jammed run still counts, even while it's replayed. Ctrl-C doesn't ask.
+- `r` and `n` ask first in the middle of a run, which is after tick 0 and before the egg cracks, jammed or not. At tick 0, `r` wipes the slate unasked, and `n` leaves it in the book.
+- `q` asks only if a run that's under way isn't saved, even one on a machine that she has left. Ctrl-C never asks.
 - A hint goes away if she rewinds to before its advice begins. It never repeats her own moves as advice.
-- Nothing is saved between sessions. After Sunday comes Monday, with the next seed.
+- After Sunday comes Monday, with the next seed.
+- A run begins at her first move or hint. A refused move doesn't begin one, and the book doesn't keep a hint's advice.
+- A move, a rewind or the first hint counts as playing a machine. Opening it, replaying it or discarding its run doesn't.
+- A finish counts any part that she fitted, even one that the machine didn't need.
+- What can't be saved is kept until she quits, and tried again. Meanwhile it's in the book's page, and she can go back to it.
+- A damaged run doesn't stop that machine's best from being saved, nor a damaged best its run. If her place in the week is damaged, the game chooses as with an empty book.
+- Discarding a run doesn't discard one that another game has played since. Of two games, the one that last quit or changed machines says where she comes back to.
