@@ -6,6 +6,7 @@ import ./history { History }
 import ./layout
 import ./puzzle { Puzzle }
 import ./rules
+import ./score { Score, Slate }
 import ./week { Day, Seed }
 
 pub type Phase =
@@ -22,6 +23,7 @@ pub type App {
   pub readonly seed: Seed,
   pub readonly puzzle: Puzzle,
   pub readonly history: History,
+  pub readonly slate: Slate = :clean,
   pub readonly phase: Phase = :playing,
   pub is_reading_help: Bool = false,
   pub question: Leaving? = none,
@@ -51,6 +53,19 @@ pub type App {
     another_machine,
   ] { @history == old @history and @puzzle == old @puzzle }
 
+  // **Stars.** Only starting afresh wins one back. Short of that, a run that has lost a tick in any
+  // way has two at most, and one that shows a hint has one.
+  claim if @is_hinting { @slate.stars == 1 }
+  claim every method except [restart, rewind_to, next_day, another_machine] {
+    @slate.stars <= (old @slate).stars
+      and (@history.tick() >= (old @history).tick() or @slate.stars <= 2)
+  }
+
+  // Nothing but a hint or a rewind costs a star.
+  claim every method except [ask_for_hint, rewind, restart, next_day, another_machine] {
+    @slate == old @slate
+  }
+
 pub fn App.new(day: Day, seed: Seed) -> App { App.of(day, seed, week.make_puzzle(day, seed)) }
 
 pub fn App.of(day: Day, seed: Seed, take puzzle: Puzzle) -> App {
@@ -77,6 +92,8 @@ pub fn App.is_mid_run(self) -> Bool {
 }
 
 pub fn App.another_machine(edit self) { self = App.new(@day, @seed +% 1) }
+
+pub fn App.score(self) -> Score { Score.of(@history.moves, @slate) }
 
 pub fn App.shown_tick(self) -> Size {
   if @phase is :replay(tick) { tick } else { @history.tick() }
@@ -125,8 +142,11 @@ pub fn App.play(edit self, move: Move) {
 }
 
 pub fn App.ask_for_hint(edit self) {
+  claim @slate.stars == 1
+
   @move_on()
   @plan = hint.replan(@history, @plan, @puzzle.solution)
+  @slate = :hinted
   @is_hinting = true
 }
 
@@ -180,15 +200,20 @@ pub fn App.end_replay(edit self) {
 pub fn App.rewind(edit self) {
   claim @history.tick() == max((old @history).tick() - 1, 0)
   claim history.continues(old @history, @history)
+  claim @slate.stars == min((old @slate).stars, if (old @history).tick() > 0 { 2 } else { 3 })
 
-  if @history.tick() > 0 { @rewind_to(@history.tick() - 1) }
+  if @history.tick() == 0 { return }
+  @rewind_to(@history.tick() - 1)
+  if @slate is :clean { @slate = :rewound }
 }
 
 pub fn App.restart(edit self) {
   claim @history.tick() == 0 and @puzzle == old @puzzle and @phase is :playing
+  claim @slate.stars == 3
 
   @rewind_to(0)
   @is_hinting = false
+  @slate = :clean
 }
 
 fn App.rewind_to(edit self, tick: Size) {

@@ -8,6 +8,7 @@ pub const faint = Style { color: :numbered(243) }
 pub const danger = Style { color: :numbered(196), bold: true }
 pub const good = Style { color: :numbered(40), bold: true }
 pub const hook_style = Style { color: :numbered(44) }
+pub const star_style = Style { color: :numbered(220) }
 pub const inventor_style = Style { color: :numbered(213), bold: true }
 
 pub fn run(text: Str, style: Style) -> Run { Run { text, style } }

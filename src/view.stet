@@ -7,7 +7,7 @@ import ./forecast { Forecast }
 import ./help
 import ./hud
 import ./layout { Direction }
-import ./palette { danger, faint, good, hook_style, plain, run, strong }
+import ./palette { danger, faint, good, hook_style, plain, run, star_style, strong }
 import ./report { Report }
 import ./scene
 import ./words
@@ -60,6 +60,7 @@ fn draw(app: App) {
     run("Ahead of the Egg   ", strong),
     run("{app.day.title()}'s breakfast", plain),
     run("   seed {app.seed}   tick {app.shown_tick()}", faint),
+    run("   {app.slate.text()}", star_style),
   ])
   line(hud.overview(game, forecast))
   ui.canvas((edit frame) => scene.draw(edit frame, game, app.focus()))
@@ -138,6 +139,8 @@ fn breakfast(edit app: App) {
     for row in report.fried_egg() { ui.styled_text(row, wraps: false, align: :center) }
     ui.label("")
     for text in Report.new(app.history).lines() { ui.label(text, align: :center) }
+    ui.label("")
+    ui.label(app.score().text(), style: star_style, align: :center)
     ui.label("")
     next = app.day.next()?.title() else "A new week"
     keys = hud.keys([("n", next), ("p", "replay"), ("r", "play again"), ("q", "quit")])

@@ -328,3 +328,18 @@ test "a wrong part on a hook has to come off, and once it has fired she has to r
   expect player.press("dgd1").contains("Needs  bare hook in 1   ●skittle■ in 5")
   expect player.press(".").contains("Needs  rewind! Jam in 2   ●skittle■ in 4")
 }
+
+fn stars(screen: Str) -> Int { screen.lines()[0].count("★") }
+
+test "a rewind costs a star and a hint two, and only starting afresh wins them back" {
+  var player = Player()
+  expect stars(player.press("u")) == 3 and stars(player.press("du")) == 2
+  expect stars(player.press("dhu")) == 1 and stars(player.press("du")) == 1
+  expect stars(player.press("r")) == 3
+}
+
+test "breakfast shows the run's stars and finish" {
+  var player = Player()
+  (help, earned) = each(("", "★★★"), ("d\x7f", "★★"), ("h", "★"))
+  expect player.press("{help}{winning_keys}\r\r").contains(" {earned} finish 10 ")
+}
