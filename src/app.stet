@@ -5,6 +5,7 @@ import ./hint { Plan }
 import ./history { History }
 import ./layout
 import ./puzzle { Puzzle }
+import ./record { Record }
 import ./rules
 import ./score { Score, Slate }
 import ./week { Day, Seed }
@@ -78,6 +79,28 @@ pub fn App.of(day: Day, seed: Seed, take puzzle: Puzzle) -> App {
     plan: Plan.new(puzzle.solution),
     puzzle,
   }
+}
+
+// What the book keeps of the run.
+pub fn App.record(self, played_at: Int) -> Record {
+  claim result.stages == @puzzle.stages and result.moves == @history.moves
+  claim result.slate == @slate
+
+  Record { played_at, slate: @slate, moves: @history.moves, stages: @puzzle.stages }
+}
+
+// The same machine, where a recorded run of it stopped. It's none if that can't be played here.
+pub fn resumed(fresh: App, record: Record) -> App? {
+  claim if result is some(app) {
+    app.puzzle == fresh.puzzle
+      and app.puzzle.stages == record.stages
+      and app.history.moves == record.moves
+      and app.slate == record.slate
+  }
+
+  history = try record.play_on(fresh.puzzle.stages)
+  phase: Phase = if history.now.reaction.status is :cracked { :served } else { :playing }
+  App { ..App.of(fresh.day, fresh.seed, fresh.puzzle), history, slate: record.slate, phase }
 }
 
 // After Sunday, another week begins.

@@ -64,3 +64,19 @@ test "whatever she has played and rewound, the hints save the egg with no false 
   app.stand_back()
   expect app.history.now.reaction.status is :cracked
 }
+
+test "a run that's resumed has the same ticks and stars, and rewinds as it would have" (
+  moves: List<Move>,
+  is_hinted: Bool,
+) {
+  fresh = App.new(:monday, 1)
+  var played = copy fresh
+  for move in moves { played.play(move) }
+  if is_hinted { played.ask_for_hint() }
+  var again = resumed(fresh, played.record(0)) else panic("it was played on this machine")
+  for _ in 0..=moves.size {
+    expect again.history == played.history and again.slate == played.slate
+    again.rewind()
+    played.rewind()
+  }
+}
