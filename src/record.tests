@@ -1,9 +1,4 @@
-import ./samples { missing_skittle, move_of, needs_detour, two_fuses }
-
-fn record_of(letters: Str) -> Record {
-  moves = letters.char_list().map(move_of)
-  Record { played_at: 7, slate: :rewound, moves, stages: missing_skittle() }
-}
+import ./samples { missing_skittle, needs_detour, record_of, two_fuses }
 
 test "any run comes back from its bytes tick for tick" (moves: List<Move>, slate: Slate) {
   var run = History.new(Game.new(two_fuses()))
@@ -16,16 +11,18 @@ test "any run comes back from its bytes tick for tick" (moves: List<Move>, slate
 }
 
 test "a move that the rules refuse isn't played, and nor is one after the end" {
-  expect record_of(">....t").play_on(missing_skittle())?.tick() == 6
-  expect record_of(each("<....t", ">t", "...........")).play_on(missing_skittle()) is none
+  expect record_of(missing_skittle(), ">....t").play_on(missing_skittle())?.tick() == 6
+  expect record_of(missing_skittle(), each("<....t", ">t", "..........."))
+      .play_on(missing_skittle())
+    is none
 }
 
 test "a run isn't played on another machine, even if its moves could be" {
-  expect record_of(">.").play_on(needs_detour()) is none
+  expect record_of(missing_skittle(), ">.").play_on(needs_detour()) is none
 }
 
 test "a changed byte is noticed, and so is a file that's cut short or added to" {
-  contents = record_of(">....t").encode()
+  contents = record_of(missing_skittle(), ">....t").encode()
   for at in 0..contents.size {
     var changed = copy contents
     changed[at] ^= 1

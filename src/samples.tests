@@ -3,6 +3,8 @@ import ./game { Game, Move }
 import ./machine { Stage, bolted, gap, hook }
 import ./parts { Part }
 import ./puzzle { Puzzle }
+import ./record { Record }
+import ./score { Slate }
 
 // Each letter is a move: < > ^ v walk, t takes, g grabs from the floor, 1 and 2 fit, ! and @ drop,
 // and a dot waits.
@@ -61,6 +63,21 @@ pub fn two_fuses() -> List<Stage> {
     bolted(:kettle),
     bolted(:egg),
   ]
+}
+
+// "g>>1" saves it at tick 4, the reaction comes to the gap at 14, and the egg cracks at 19.
+pub fn time_to_spare() -> List<Stage> {
+  [Stage { ..bolted(:marble), spare: :skittle }, bolted(:honey), gap(:skittle), bolted(:egg)]
+}
+
+pub fn record_of(stages: List<Stage>, letters: Str) -> Record {
+  Record { played_at: 0, slate: :clean, moves: letters.char_list().map(move_of), stages }
+}
+
+// A run of `time_to_spare` that cracks its egg.
+pub fn won(slate: Slate, finish: Int) -> Record {
+  letters = "g>>{".".repeat(finish - 4)}1{".".repeat(19 - finish)}"
+  Record { ..record_of(time_to_spare(), letters), slate }
 }
 
 // Gaps and hooks that stand close together, so that a part in one changes what the next gets. The

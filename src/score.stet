@@ -22,6 +22,13 @@ pub fn Score.of(moves: [Move], slate: Slate) -> Score {
   Score { slate, finish: if last_fit is some(at) { at + 1 } else { 0 } }
 }
 
+pub fn Score.beats(self, other: Score) -> Bool {
+  claim if @slate.stars != other.slate.stars { result == (@slate.stars > other.slate.stars) }
+  claim if @slate.stars == other.slate.stars { result == (@finish < other.finish) }
+
+  (-@slate.stars, @finish) < (-other.slate.stars, other.finish)
+}
+
 pub fn Score.text(self) -> Text { "{@slate.text()} finish {@finish}" }
 
 test "the finish is the tick of the last fit, whatever she did afterward" {

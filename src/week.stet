@@ -26,6 +26,11 @@ pub fn Day.next(self) -> Day? { Day.all.get(Int(self) + 1) }
 
 pub type Seed = u32
 
+pub data MachineId { day: Day, seed: Seed }
+
+// Such as monday-1.
+pub fn MachineId.name(self) -> Text { "{@day.name}-{@seed}" }
+
 // The same day and seed always give the same machine.
 pub fn make_puzzle(day: Day, seed: Seed) -> Puzzle {
   var rng = random.stream(seed, Int(day))

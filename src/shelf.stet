@@ -1,0 +1,66 @@
+// The book's files. Each machine's run and best have a file each, so that a save costs the same
+// however large the book is, and damage to one leaves the rest in use.
+import io
+import ./machine { Stage }
+import ./record { Record }
+import ./week { MachineId }
+
+// What's kept for a machine. A run that's over leaves a record that hasn't begun, which still says
+// when the machine was played.
+pub type Kind = best | run
+
+// A file is there, but it's damaged or can't be opened.
+pub data Unreadable {}
+
+// It has no folder if she has no home. Then it's empty, and every save fails.
+pub data Shelf { folder: Path? }
+
+// The record in a file, if it could have been saved there. Without the machine's `stages`, which
+// are slow to make, the record's own are taken on trust.
+fn sound_record(kind: Kind, contents: [u8], stages: [Stage]?) -> Record {
+  record = Record.decode(contents) else fail Unreadable {}
+  run = record.play_on(stages else record.stages) else fail Unreadable {}
+  if (run.now.reaction.status is :cracked) != (kind is :best) { fail Unreadable {} }
+  record
+}
+
+// Whether `offered` takes the place of `kept`.
+pub fn replaces(kind: Kind, offered: Record, kept: Record, now: Int) -> Bool {
+  match kind {
+    :best => offered.score().beats(kept.score())
+
+    // A run from the future was played before the clock was put back, so it isn't the later one.
+    :run => not (offered.played_at < kept.played_at <= now)
+  }
+}
+
+// What a machine's file should hold once it has been offered this record.
+fn merged(kind: Kind, contents: [u8]?, offered: Record, now: Int) -> List<u8> {
+  had = contents else return offered.encode()
+  kept = sound_record(kind, had, offered.stages)
+  if replaces(kind, offered, kept, now) { offered.encode() } else { copy had }
+}
+
+pub fn Shelf.read(self, id: MachineId, kind: Kind, stages: [Stage]?) -> Record? {
+  sound_record(kind, try @contents("{id.name()}.{kind.name}"), stages)
+}
+
+// Another game may be saving the same file, and this waits that long for its turn.
+pub fn Shelf.offer(self, id: MachineId, kind: Kind, record: Record, wait: Duration) {
+  path = @path_to_write("{id.name()}.{kind.name}")
+  io.update(path, wait: wait, contents => merged(kind, contents, record, Clock.now().ms()))
+}
+
+fn Shelf.contents(self, name: Str) -> List<u8>? {
+  folder = try @folder
+  io.read("{folder}/{name}") catch e {
+    if e.reason is :missing | :not_folder { return none }
+    fail Unreadable {}
+  }
+}
+
+fn Shelf.path_to_write(self, name: Str) -> Path {
+  folder = @folder else fail io.error("HOME", :missing)
+  if not io.exists(folder) { io.make_folders(folder) }
+  "{folder}/{name}"
+}
