@@ -8,7 +8,7 @@ import ./puzzle { Puzzle }
 import ./record { Record }
 import ./rules
 import ./score { Score, Slate }
-import ./week { Day, Seed }
+import ./week { Day, MachineId, Seed }
 
 pub type Phase =
   | playing       // This goes on after a jam, so that she can rewind.
@@ -32,6 +32,7 @@ pub type App {
   plan: Plan,                             // The latest way that's known to save this machine.
   is_hinting: Bool = false,
   pub readonly refusal: Refusal? = none,  // Why the last thing that she tried didn't happen.
+  pub notice: Text? = none,               // What the book can't read.
 }
   // The run that's played and replayed begins at the marble of the machine that was checked.
   claim rules.is_start(@history.at(0), @puzzle.stages)
@@ -44,28 +45,20 @@ pub type App {
   }
 
   // Looking, hints and the replay take no time, and nor will anything else that isn't listed here.
-  claim every method except [
-    play,
-    stand_back,
-    rewind,
-    restart,
-    rewind_to,
-    next_day,
-    another_machine,
-  ] { @history == old @history and @puzzle == old @puzzle }
+  claim every method except [play, stand_back, rewind, restart, rewind_to] {
+    @history == old @history and @puzzle == old @puzzle
+  }
 
   // **Stars.** Only starting afresh wins one back. Short of that, a run that has lost a tick in any
   // way has two at most, and one that shows a hint has one.
   claim if @is_hinting { @slate.stars == 1 }
-  claim every method except [restart, rewind_to, next_day, another_machine] {
+  claim every method except [restart, rewind_to] {
     @slate.stars <= (old @slate).stars
       and (@history.tick() >= (old @history).tick() or @slate.stars <= 2)
   }
 
   // Nothing but a hint or a rewind costs a star.
-  claim every method except [ask_for_hint, rewind, restart, next_day, another_machine] {
-    @slate == old @slate
-  }
+  claim every method except [ask_for_hint, rewind, restart] { @slate == old @slate }
 
 pub fn App.new(day: Day, seed: Seed) -> App { App.of(day, seed, week.make_puzzle(day, seed)) }
 
@@ -103,18 +96,13 @@ pub fn resumed(fresh: App, record: Record) -> App? {
   App { ..App.of(fresh.day, fresh.seed, fresh.puzzle), history, slate: record.slate, phase }
 }
 
-// After Sunday, another week begins.
-pub fn App.next_day(edit self) {
-  self = if @day.next() is some(day) { App.new(day, @seed) } else { App.new(:monday, @seed +% 1) }
-}
+pub fn App.id(self) -> MachineId { MachineId { day: @day, seed: @seed } }
 
 // Whether there's a run under way, which the player would be sorry to lose. A jam can still be
 // rewound.
 pub fn App.is_mid_run(self) -> Bool {
   @history.tick() > 0 and @history.now.reaction.status is not :cracked
 }
-
-pub fn App.another_machine(edit self) { self = App.new(@day, @seed +% 1) }
 
 pub fn App.score(self) -> Score { Score.of(@history.moves, @slate) }
 
@@ -145,6 +133,7 @@ pub fn App.look(edit self, floors: Int) {
 // Clears what was only on the screen until something else happened.
 fn App.move_on(edit self) {
   @refusal = none
+  @notice = none
   @looking_at = none
 }
 

@@ -4,9 +4,11 @@
 import cli
 import io
 import screen_io { ScreenIo }
+import settings
 import terminal
 import extra/term_ui as ui
 import ./app { App }
+import ./book { Book, last_wait }
 import ./view
 import ./week { Day, Seed }
 
@@ -24,12 +26,25 @@ const fresh_seeds = 100_000
 // How long the program has to finish after a signal such as SIGTERM.
 const time_to_stop = 5s
 
+data State { app: App, book: Book }
+
+fn book_folder() -> Path? {
+  (settings.path("XDG_STATE_HOME/ahead-of-the-egg")
+      else settings.path("HOME/.local/state/ahead-of-the-egg")) catch _ {
+    none
+  }
+}
+
 // Takes over the terminal, runs the view until it ends, and then puts the terminal back.
-fn run_on_screen(edit app: App) -> ui.Ending {
+fn run_on_screen(edit state: State) -> ui.Ending {
   (ending, received) = terminal.full_screen(time_to_stop, screen => with ScreenIo = screen.io() {
-    ui.run(edit app, (edit draft, edit provider) => with ui.View = edit provider {
-      view.show(edit draft)
+    how = ui.run(edit state, (edit draft, edit provider) => with ui.View = edit provider {
+      view.show(edit draft.app, edit draft.book)
     })
+
+    // Ctrl-C and signals don't go through the view.
+    as_cleanup(() => state.book.save(edit state.app, last_wait))
+    how
   })
 
   // If a signal stopped the program, it exits by that signal once main has returned.
@@ -39,9 +54,11 @@ fn run_on_screen(edit app: App) -> ui.Ending {
 
 fn main() -> u8 {
   options = cli.read<Options>("ahead-of-the-egg") catch e { return cli.report(e) }
-  var app = App.new(options.day, options.seed else Seed(Random.below(fresh_seeds)))
+  var book = Book.new(book_folder())
+  var app = book.open(App.new(options.day, options.seed else Seed(Random.below(fresh_seeds))))
   app.is_reading_help = true
-  ending = run_on_screen(edit app) catch e {
+  var state = State { app, book }
+  ending = run_on_screen(edit state) catch e {
     return io.report(1, "ahead-of-the-egg: can't use the terminal: {e}")
   }
 

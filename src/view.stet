@@ -2,6 +2,7 @@
 import extra/term_ui as ui
 import extra/tui { Key, Run, Style }
 import ./app { App, Leaving }
+import ./book { Book, brief_wait, last_wait }
 import ./controls
 import ./forecast { Forecast }
 import ./help
@@ -20,8 +21,11 @@ const replay_tick = 160ms
 // How long the marble and the egg stay on the screen, at the ends of a replay.
 const pause = 1200ms
 
+// Saving after every key would slow a held one down. A kill mustn't lose more than a second.
+const save_period = 500ms
+
 // This runs again after every key or timer, so it changes the state only inside a handler.
-pub fn show(edit app: App) {
+pub fn show(edit app: App, edit book: Book) {
   // While a run is replayed, no key or timer changes it, or moves the replay on by more than a
   // tick. The only question that it can open is whether to quit.
   claim if old app.phase is :replay(tick) and old app.question is none | some(:quit) {
@@ -37,27 +41,48 @@ pub fn show(edit app: App) {
   claim if old app.question is none
       and old app.history.moves.size > 0
       and old app.history.now.reaction.status is not :cracked {
-    ui.quit never called
+    ui.quit never called or not book.is_failing
   }
 
-  draw(app)
-  if app.is_reading_help { return show_help(edit app) }
-  if app.question is some(leaving) { return confirm(edit app, leaving) }
-  if is_typed('q') { ask(edit app, :quit) }
+  draw(app, book.is_failing)
+  respond(edit app, edit book)
+  keep_saving(edit app, edit book)
+}
+
+fn keep_saving(edit app: App, edit book: Book) {
+  book.follow(edit app)
+  if book.has_unsaved() and ui.every("save", save_period) { book.save(edit app, brief_wait) }
+
+  // Ctrl-Z goes on to suspend the game, and its timer with it.
+  ui.intercept_keys(event => {
+    if event is :key(:char('z'), :ctrl) { book.save(edit app, last_wait) }
+    false
+  })
+}
+
+fn respond(edit app: App, edit book: Book) {
+  if app.is_reading_help { return show_help(edit app, edit book) }
+  if app.question is some(leaving) { return confirm(edit app, edit book, leaving) }
+  if is_typed('q') { quit(edit app, edit book) }
   match app.phase {
-    :playing => playing_keys(edit app)
+    :playing => playing_keys(edit app, edit book)
     :cracked => if ui.after("cracked", pause) or ui.is_pressed(:enter) { app.start_replay() }
     :replay(tick) => run_replay(edit app, tick)
-    :served => breakfast(edit app)
+    :served => breakfast(edit app, edit book)
   }
 }
 
-fn draw(app: App) {
+fn draw(app: App, is_not_saved: Bool) {
   game = app.game()
   forecast = Forecast.new(game)
   is_playing = app.phase is :playing
   line([
-    run("Ahead of the Egg   ", strong),
+    // With a long seed, there's no room for both.
+    if is_not_saved {
+      run("Not saved          ", danger)
+    } else {
+      run("Ahead of the Egg   ", strong)
+    },
     run("{app.day.title()}'s breakfast", plain),
     run("   seed {app.seed}   tick {app.shown_tick()}", faint),
     run("   {app.slate.text()}", star_style),
@@ -79,7 +104,9 @@ fn line(take runs: List<Run>) {
 
 fn message(app: App, forecast: Forecast) -> Run {
   game = app.game()
-  if app.hint() is some(advice) {
+  if app.notice is some(notice) {
+    run(notice, danger)
+  } else if app.hint() is some(advice) {
     run("Hint: {advice}", hook_style)
   } else if game.reaction.status is :jammed {
     run("Jammed! {words.jam(game)}", danger)
@@ -134,7 +161,7 @@ fn run_replay(edit app: App, tick: Size) {
   if ui.is_pressed(:enter) or ui.is_pressed(:escape) { app.end_replay() }
 }
 
-fn breakfast(edit app: App) {
+fn breakfast(edit app: App, edit book: Book) {
   ui.dialog("served", "Breakfast is served", width: :fixed(56), () => {
     for row in report.fried_egg() { ui.styled_text(row, wraps: false, align: :center) }
     ui.label("")
@@ -145,14 +172,14 @@ fn breakfast(edit app: App) {
     next = app.day.next()?.title() else "A new week"
     keys = hud.keys([("n", next), ("p", "replay"), ("r", "play again"), ("q", "quit")])
     ui.styled_text(keys, align: :center)
-    if is_typed('n') { app.next_day() }
+    if is_typed('n') { book.turn_to(edit app, app.id().next()) }
     if is_typed('p') { app.start_replay() }
     if is_typed('r') { app.restart() }
-    if is_typed('q') { ui.quit() }
+    if is_typed('q') { quit(edit app, edit book) }
   })
 }
 
-fn show_help(edit app: App) {
+fn show_help(edit app: App, edit book: Book) {
   ui.dialog("help", "Ahead of the Egg", width: :fixed(help.width), () => {
     for row in help.page() { ui.styled_text(row, wraps: false) }
     if ui.is_pressed(:enter) or ui.is_pressed(:escape) or is_typed(' ') or is_typed('?') {
@@ -161,13 +188,18 @@ fn show_help(edit app: App) {
 
     if is_typed('q') {
       app.is_reading_help = false
-      ask(edit app, :quit)
+      quit(edit app, edit book)
     }
   })
 }
 
-fn ask(edit app: App, leaving: Leaving) {
-  if app.is_mid_run() { app.question = leaving } else { leave(edit app, leaving) }
+fn quit(edit app: App, edit book: Book) {
+  book.save(edit app, last_wait)
+  if book.would_lose_a_run(app) { app.question = :quit } else { ui.quit() }
+}
+
+fn ask(edit app: App, edit book: Book, leaving: Leaving) {
+  if app.is_mid_run() { app.question = leaving } else { leave(edit app, edit book, leaving) }
 }
 
 table question_for(leaving: Leaving) -> Str {
@@ -176,20 +208,24 @@ table question_for(leaving: Leaving) -> Str {
   :another_machine => "Give up on this machine, and try another?"
 }
 
-fn confirm(edit app: App, leaving: Leaving) {
+fn confirm(edit app: App, edit book: Book, leaving: Leaving) {
   ui.dialog("confirm", question_for(leaving), () => {
     ui.styled_text(hud.keys([("y", "yes"), ("n", "no")]), align: :center)
     if is_typed('n') or ui.is_pressed(:escape) { app.question = none }
-    if is_typed('y') { leave(edit app, leaving) }
+    if is_typed('y') { leave(edit app, edit book, leaving) }
   })
 }
 
-fn leave(edit app: App, leaving: Leaving) {
+fn leave(edit app: App, edit book: Book, leaving: Leaving) {
   app.question = none
   match leaving {
     :quit => ui.quit()
     :restart => app.restart()
-    :another_machine => app.another_machine()
+    :another_machine => {
+      // Only a run that she was asked about is discarded.
+      if app.is_mid_run() { app.restart() }
+      book.turn_to(edit app, app.id().another())
+    }
   }
 }
 
@@ -200,7 +236,7 @@ table walking_keys(direction: Direction) -> (Key, Char) {
   :down  => (:down, 's')
 }
 
-fn playing_keys(edit app: App) {
+fn playing_keys(edit app: App, edit book: Book) {
   for direction in Direction.all {
     (arrow, letter) = walking_keys(direction)
     if ui.is_pressed(arrow) or is_typed(letter) { app.play(:walk(direction)) }
@@ -217,8 +253,8 @@ fn playing_keys(edit app: App) {
   if is_typed('h') { app.ask_for_hint() }
   if is_typed('?') { app.is_reading_help = true }
   if is_typed('u') or ui.is_pressed(:backspace) { app.rewind() }
-  if is_typed('r') { ask(edit app, :restart) }
-  if is_typed('n') { ask(edit app, :another_machine) }
+  if is_typed('r') { ask(edit app, edit book, :restart) }
+  if is_typed('n') { ask(edit app, edit book, :another_machine) }
   if is_typed('p') { app.start_replay() }
   if ui.is_pressed(:enter) { app.stand_back() }
 }

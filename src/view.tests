@@ -1,10 +1,14 @@
 // A Session runs the view with no terminal.
+import system { FakeDisk }
 import ./game { Game, Move }
 import ./samples { missing_skittle, needs_detour, puzzle_of }
 
+with Fs, Disk, FileInfo, FileControl = FakeDisk.new()
+
 const right = "\x1b[C"
 
-type Player { app: App, session: ui.Session }
+// Unless a test gives her a book with a folder, nothing is saved, and so q asks.
+type Player { app: App, session: ui.Session, book: Book = Book.new(none) }
 
 // Her machine is saved by ">....t>>>1".
 fn Player.new() -> Player {
@@ -15,7 +19,9 @@ fn Player.new() -> Player {
 }
 
 fn Player.screen(edit self) -> Text {
-  @session.render((edit provider) => with ui.View = edit provider { show(edit @app) }).text()
+  @session
+    .render((edit provider) => with ui.View = edit provider { show(edit @app, edit @book) })
+    .text()
 }
 
 fn Player.press(edit self, keys: Str) -> Text {
@@ -125,6 +131,7 @@ fn drawn_place(screen: Str) -> (Int, Int) {
 test "the largest machine takes a key a tick, and its replay draws each tick as it was played" {
   set_time_limit(120s)
   var player = Player { app: App.new(:sunday, 553), session: ui.Session.new((80, 72)) }
+  player.book = Book.new("book")
   var pictures: List<Text> = [picture(player.screen())], moves = copy player.app.puzzle.solution
   while player.app.game().is_running() {
     tick = player.app.history.tick()

@@ -28,6 +28,14 @@ pub type Seed = u32
 
 pub data MachineId { day: Day, seed: Seed }
 
+// After Sunday, another week begins.
+pub fn MachineId.next(self) -> MachineId {
+  day = @day.next() else return MachineId { day: :monday, seed: @seed +% 1 }
+  MachineId { day, seed: @seed }
+}
+
+pub fn MachineId.another(self) -> MachineId { MachineId { day: @day, seed: @seed +% 1 } }
+
 // Such as monday-1.
 pub fn MachineId.name(self) -> Text { "{@day.name}-{@seed}" }
 
