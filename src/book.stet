@@ -2,8 +2,12 @@
 import ./app { App, resumed }
 import ./machine { Stage }
 import ./record { Record }
+import ./score { Score }
 import ./shelf { Kind, Shelf, Unreadable }
 import ./week { MachineId }
+
+// How the last egg that she cracked compares with its machine's best.
+pub type Verdict = new_best | stands(Score) | unknown
 
 pub type Book {
   shelf: Shelf,
@@ -13,6 +17,7 @@ pub type Book {
   seen: Record = Record { played_at: 0, slate: :clean, moves: [], stages: [] },
   told: List<Text> = [],  // What she's been told can't be read, since she opened the machine.
   pub readonly is_failing: Bool = false,  // Whether the last save left something out.
+  pub readonly verdict: Verdict = :unknown,
 }
 
 // How long a save waits for another game that's saving the same file. The screen stands still
@@ -58,6 +63,10 @@ pub fn Book.open(edit self, take fresh: App) -> App {
   @seen = record
   @told.clear()
   if found.is_unreadable { @tell(edit opened, title(:run)) }
+  if @find(fresh.id(), :best, fresh.puzzle.stages).is_unreadable {
+    @tell(edit opened, title(:best))
+  }
+
   opened
 }
 
@@ -78,39 +87,55 @@ pub fn Book.follow(edit self, edit app: App) {
 
   // Discarding a run isn't playing, so it can't displace one that another game has played since.
   if @seen.has_begun() { @seen.played_at = now() }
-  is_cracked = app.history.now.reaction.status is :cracked
-  @unsaved[(app.id(), :run)] = if is_cracked {
-    Record { ..@seen, slate: :clean, moves: [] }
-  } else {
-    @seen
-  }
+  if app.history.now.reaction.status is :cracked { return @enter_win(edit app, @seen) }
+  @unsaved[(app.id(), :run)] = @seen
+  if is_urgent { @save(edit app, brief_wait) }
+}
 
-  if is_urgent or is_cracked { @save(edit app, brief_wait) }
+fn Book.enter_win(edit self, edit app: App, win: Record) {
+  id = app.id()
+  @unsaved[(id, :run)] = Record { ..win, slate: :clean, moves: [] }
+  is_new =
+    @find(id, :best, win.stages).record.map(best => win.score().beats(best.score())) else true
+  if is_new { @unsaved[(id, :best)] = win }
+  @save(edit app, last_wait)
+
+  // Another game may have got a better one in first.
+  @verdict = match @find(id, :best, win.stages) {
+    Found { record: some(best), is_unreadable: false } => {
+      if is_new and best == win { :new_best } else { :stands(best.score()) }
+    }
+    else => :unknown
+  }
 }
 
 pub fn Book.has_unsaved(self) -> Bool { not @unsaved.is_empty() }
 
 // Saves all that it can, and keeps the rest for another try.
 pub fn Book.save(edit self, edit app: App, wait: Duration) {
-  @is_failing = false
-  for (id, kind), record in copy @unsaved {
-    @shelf.offer(id, kind, record, wait) catch e {
-      if e is Unreadable(_) {
-        if id == app.id() { @tell(edit app, title(kind)) }
+  var refused = Set<MachineId>()
+  for key in @unsaved.keys().sorted_by(key => key.1 is :run) {
+    (id, kind) = key
+    record = @unsaved.get(key) else panic("it's one of the keys")
 
-        // A run that's over has nothing to lose.
-        if not record.has_begun() {
-          @unsaved.swap_remove((id, kind))
-          continue
-        }
+    // A run stays on the shelf until the best that it became is there.
+    if refused.has(id) and not record.has_begun() { continue }
+    @shelf.offer(id, kind, record, wait) catch e {
+      if e is not Unreadable(_) {
+        refused.add(id)
+        continue
       }
 
-      @is_failing = true
-      continue
+      if id == app.id() { @tell(edit app, title(kind)) }
+      if record.has_begun() { continue }  // Otherwise there's nothing to lose.
     }
 
-    @unsaved.swap_remove((id, kind))
+    @unsaved.swap_remove(key)
   }
+
+  // A best that's kept out by damage only matters on its own machine.
+  @is_failing =
+    not refused.is_empty() or @unsaved.any(((id, kind), _) => kind is :run or id == app.id())
 }
 
 // Whether she has to be asked before she quits, going by the last save.

@@ -9,6 +9,10 @@ with scenarios
 
 const folder = "/state/ahead-of-the-egg"
 
+// On Monday's seed 1, these finish at ticks 35 and 36, and the egg cracks at 47.
+const win = "dd.....tddddsgaaa2a1aawddddtddssaa1\r"
+const slow = "dd.....tddddsgaaa2a1aawddddtddssaa.1\r"
+
 fn with_book(scene: fn()) {
   scenarios.run(main.main, autostart: false, settings: ["XDG_STATE_HOME=/state"], scene)
 }
@@ -197,5 +201,81 @@ test "damage that comes while she plays is reported and left alone" {
     expect press(game, "dh").contains("The book can't read the saved run.")
     quit(game, "\x03")
     expect read_file_bytes("{folder}/monday-1.run") == copy "toast".bytes
+  })
+}
+
+// Plays the keys, skips the replay, and returns what breakfast says of the run and of the best.
+fn breakfast(game: HostProcess, keys: Str) -> Text {
+  lines = press(game, "{keys}\r").lines()
+  at = lines.find_where(line => line.contains("finish")) else panic("breakfast isn't served")
+  lines[at..at + 2].map(in_dialog).join(", ")
+}
+
+// Breakfast's dialog is 56 wide, in the middle of the screen.
+fn in_dialog(line: Str) -> Text {
+  var text = ""
+  for char in line.char_list()[13..67] { text.push_char(char) }
+  text.trim()
+}
+
+test "more stars beat an earlier finish, and a tie isn't new" {
+  with_book(() => {
+    game = start("monday 1")
+    expect breakfast(game, "du{win}") == "★★ finish 35, New best!"
+    expect breakfast(game, "rh{win}") == "★ finish 35, The best stands: ★★ finish 35"
+    expect breakfast(game, "r{slow}") == "★★★ finish 36, New best!"
+    expect breakfast(game, "r{win}") == "★★★ finish 35, New best!"
+    expect breakfast(game, "r{win}") == "★★★ finish 35, The best stands: ★★★ finish 35"
+  })
+}
+
+test "a best is saved as the egg cracks, and outlasts a kill and any run that's discarded" {
+  with_book(() => {
+    game = start("monday 1")
+    expect press(game, win.replace("\r", ".".repeat(12))).contains("Crack!")
+    game.signal(:kill)
+    again = start("monday 1")
+    expect top(screen(again)).ends_with("tick 0 ★★★")
+    quit(again, "drydnyq")
+    expect breakfast(start("monday 1"), slow) == "★★★ finish 36, The best stands: ★★★ finish 35"
+  })
+}
+
+test "a best that can't be saved stands meanwhile, and is saved from another machine" {
+  with_book(() => {
+    game = start("monday 1")
+    set_disk_fault(:full)
+    expect breakfast(game, win) == "★★★ finish 35, New best!"
+    expect breakfast(game, "r{slow}") == "★★★ finish 36, The best stands: ★★★ finish 35"
+    expect top(press(game, "n")).starts_with("Not saved Tuesday")
+    set_disk_fault(:ok)
+    quit(game)
+    expect breakfast(start("monday 1"), slow) == "★★★ finish 36, The best stands: ★★★ finish 35"
+  })
+}
+
+test "a best that doesn't crack its egg is left alone, and runs are still saved" {
+  with_book(() => {
+    quit(start("monday 1"), "{slow}q")
+    damaged = damage("monday-1.best", (edit record) => record.moves.truncate(46))
+    game = start("monday 1")
+    expect screen(game).contains("The book can't read the best.")
+    expect breakfast(game, win) == "★★★ finish 35, The book can't read the best."
+    expect top(screen(game)).starts_with("Not saved")
+    expect top(press(game, "n")).starts_with("Tuesday")
+    quit(game, "dq")
+    quit(start("monday 1"), "ddq")
+    expect saved("monday 1") == "tick 2 ★★★"
+    expect read_file_bytes("{folder}/monday-1.best") == damaged
+  })
+}
+
+test "a damaged run doesn't keep a best out of the book" {
+  with_book(() => {
+    write_file("{folder}/monday-1.run", "toast")
+    game = start("monday 1")
+    expect breakfast(game, win) == "★★★ finish 35, New best!"
+    expect top(screen(game)).starts_with("Monday")
+    expect read_file_bytes("{folder}/monday-1.best") is not none
   })
 }

@@ -2,7 +2,7 @@
 import extra/term_ui as ui
 import extra/tui { Key, Run, Style }
 import ./app { App, Leaving }
-import ./book { Book, brief_wait, last_wait }
+import ./book { Book, Verdict, brief_wait, last_wait }
 import ./controls
 import ./forecast { Forecast }
 import ./help
@@ -168,6 +168,7 @@ fn breakfast(edit app: App, edit book: Book) {
     for text in Report.new(app.history).lines() { ui.label(text, align: :center) }
     ui.label("")
     ui.label(app.score().text(), style: star_style, align: :center)
+    ui.styled_text([verdict(book.verdict)], align: :center)
     ui.label("")
     next = app.day.next()?.title() else "A new week"
     keys = hud.keys([("n", next), ("p", "replay"), ("r", "play again"), ("q", "quit")])
@@ -177,6 +178,14 @@ fn breakfast(edit app: App, edit book: Book) {
     if is_typed('r') { app.restart() }
     if is_typed('q') { quit(edit app, edit book) }
   })
+}
+
+fn verdict(outcome: Verdict) -> Run {
+  match outcome {
+    :new_best => run("New best!", good)
+    :stands(best) => run("The best stands: {best.text()}", plain)
+    :unknown => run("The book can't read the best.", danger)
+  }
 }
 
 fn show_help(edit app: App, edit book: Book) {
