@@ -13,6 +13,9 @@ pub type Book {
   shelf: Shelf,
   unsaved: Map<(MachineId, Kind), Record> = Map(),
 
+  place: MachineId? = none,  // The machine that she'd come back to, if she left now.
+  is_place_saved: Bool = true,
+
   // The open machine's run, as it was after the last key.
   seen: Record = Record { played_at: 0, slate: :clean, moves: [], stages: [] },
   told: List<Text> = [],  // What she's been told can't be read, since she opened the machine.
@@ -55,12 +58,41 @@ fn Book.tell(edit self, edit app: App, unreadable: Str) {
   app.notice = "The book can't read {@told.join(" or ")}."
 }
 
+// Whether it has no run and no best, not even one that can't be read.
+fn Book.is_empty(self) -> Bool {
+  machines = @shelf.machines() catch _ { return false }
+  machines.all(id => Kind.all.all(kind => {
+    found = @find(id, kind, none)
+    not found.is_unreadable and found.record?.has_begun() != true
+  }))
+}
+
+// Opens the machine that the game starts with: the one that she has `chosen`, or else her place in
+// the week, or else `fresh`.
+pub fn Book.begin(edit self, chosen: MachineId?, fresh: MachineId) -> App {
+  var is_place_lost = false
+  place = @shelf.place() catch _ {
+    is_place_lost = true
+    none
+  }
+
+  is_empty = @is_empty()
+  id = chosen else if is_empty { fresh } else { place else fresh }
+  var opened = @open(App.new(id.day, id.seed))
+  opened.is_reading_help = is_empty
+  if is_place_lost { @tell(edit opened, place_title) }
+  opened
+}
+
+const place_title = "your place in the week"
+
 // Takes up a machine that has just been made, from wherever its unfinished run stopped.
-pub fn Book.open(edit self, take fresh: App) -> App {
+fn Book.open(edit self, take fresh: App) -> App {
   found = @find(fresh.id(), :run, fresh.puzzle.stages)
   record = found.record else fresh.record(0)
   var opened = resumed(fresh, record) else panic("it was checked on this machine")
   @seen = record
+  @place = none
   @told.clear()
   if found.is_unreadable { @tell(edit opened, title(:run)) }
   if @find(fresh.id(), :best, fresh.puzzle.stages).is_unreadable {
@@ -75,20 +107,31 @@ pub fn Book.turn_to(edit self, edit app: App, id: MachineId) {
   @follow(edit app)
   @save(edit app, last_wait)
   app = @open(App.new(id.day, id.seed))
-  @save(edit app, brief_wait)
+  @follow(edit app)
+}
+
+// The last save. It marks her place again, since another game may have marked its own.
+pub fn Book.close(edit self, edit app: App) {
+  @is_place_saved = false
+  @save(edit app, last_wait)
 }
 
 // Notes whatever the last key did to the run. Moves wait for the next `save`, but a star that's
 // lost is saved at once, so that a kill can't win it back.
 pub fn Book.follow(edit self, edit app: App) {
-  if app.history.moves == @seen.moves and app.slate == @seen.slate { return }
-  is_urgent = app.slate != @seen.slate
-  @seen = app.record(@seen.played_at)
+  is_cracked = app.history.now.reaction.status is :cracked
+  place = if is_cracked { app.id().next() } else { app.id() }
+  is_urgent = app.slate != @seen.slate or @place != place
+  if @place != place { (@place, @is_place_saved) = (place, false) }
+  if app.history.moves != @seen.moves or app.slate != @seen.slate {
+    @seen = app.record(@seen.played_at)
 
-  // Discarding a run isn't playing, so it can't displace one that another game has played since.
-  if @seen.has_begun() { @seen.played_at = now() }
-  if app.history.now.reaction.status is :cracked { return @enter_win(edit app, @seen) }
-  @unsaved[(app.id(), :run)] = @seen
+    // Discarding a run isn't playing, so it can't displace one that another game has played since.
+    if @seen.has_begun() { @seen.played_at = now() }
+    if is_cracked { return @enter_win(edit app, @seen) }
+    @unsaved[(app.id(), :run)] = @seen
+  }
+
   if is_urgent { @save(edit app, brief_wait) }
 }
 
@@ -109,7 +152,7 @@ fn Book.enter_win(edit self, edit app: App, win: Record) {
   }
 }
 
-pub fn Book.has_unsaved(self) -> Bool { not @unsaved.is_empty() }
+pub fn Book.has_unsaved(self) -> Bool { not @unsaved.is_empty() or not @is_place_saved }
 
 // Saves all that it can, and keeps the rest for another try.
 pub fn Book.save(edit self, edit app: App, wait: Duration) {
@@ -133,9 +176,18 @@ pub fn Book.save(edit self, edit app: App, wait: Duration) {
     @unsaved.swap_remove(key)
   }
 
+  if not @is_place_saved and @place is some(id) {
+    @is_place_saved = true
+    @shelf.mark_place(id, wait) catch e {
+      // Damage here loses no run, so it's told of, and not tried again.
+      if e is Unreadable(_) { @tell(edit app, place_title) } else { @is_place_saved = false }
+    }
+  }
+
   // A best that's kept out by damage only matters on its own machine.
-  @is_failing =
-    not refused.is_empty() or @unsaved.any(((id, kind), _) => kind is :run or id == app.id())
+  @is_failing = not refused.is_empty()
+    or not @is_place_saved
+    or @unsaved.any(((id, kind), _) => kind is :run or id == app.id())
 }
 
 // Whether she has to be asked before she quits, going by the last save.

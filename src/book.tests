@@ -1,4 +1,5 @@
 // These tests play the real game on a simulated machine, whose book begins empty.
+import sim
 import extra/tui
 import server/scenarios {
   HostProcess, becomes_true, read_file_bytes, set_disk_fault, start_command, wait, write_file,
@@ -13,8 +14,10 @@ const folder = "/state/ahead-of-the-egg"
 const win = "dd.....tddddsgaaa2a1aawddddtddssaa1\r"
 const slow = "dd.....tddddsgaaa2a1aawddddtddssaa.1\r"
 
-fn with_book(scene: fn()) {
-  scenarios.run(main.main, autostart: false, settings: ["XDG_STATE_HOME=/state"], scene)
+// The disk takes no time here, so that the screen is ready just after a key.
+fn with_book(setting: Str = "XDG_STATE_HOME=/state", scene: fn()) {
+  sim.set_max_delay(0ms)
+  scenarios.run(main.main, autostart: false, settings: [setting], scene)
 }
 
 fn screen(game: HostProcess) -> Text {
@@ -151,9 +154,7 @@ test "if the book's place is a plain file, she plays on unsaved, and q asks" {
   with_book(() => {
     write_file("/state", "toast")
     game = start("monday 1")
-    _ = press(game, "d")
-    wait(1s)
-    expect top(screen(game)) == "Not saved Monday's breakfast seed 1 tick 1 ★★★"
+    expect top(press(game, "d")) == "Not saved Monday's breakfast seed 1 tick 1 ★★★"
     expect press(game, "q").contains("y yes")
     quit(game, "y")
   })
@@ -277,5 +278,95 @@ test "a damaged run doesn't keep a best out of the book" {
     expect breakfast(game, win) == "★★★ finish 35, New best!"
     expect top(screen(game)).starts_with("Monday")
     expect read_file_bytes("{folder}/monday-1.best") is not none
+  })
+}
+
+fn opens_with_help(arguments: Str) -> Bool {
+  game = start_command(arguments, has_terminal: true)
+  has_help = press(game, "").contains("Press Enter to play.")
+  quit(game)
+  has_help
+}
+
+test "she comes back to her run, and after breakfast to the next day" {
+  with_book(() => {
+    quit(start("monday 1"), "dd.....tq")
+    expect not opens_with_help("")
+    game = start("")
+    expect top(screen(game)) == "Monday's breakfast seed 1 tick 8 ★★★"
+    expect screen(game).contains("1 ●seesaw§")
+    _ = press(game, win[8..])
+    expect_whole_replay(game)
+    expect becomes_true(2s, () => screen(game).contains("Breakfast is served"))
+    expect screen(game).contains("★★★ finish 35") and screen(game).contains("New best!")
+    quit(game)
+    expect top(screen(start(""))) == "Tuesday's breakfast seed 1 tick 0 ★★★"
+  })
+}
+
+fn expect_whole_replay(game: HostProcess) {
+  for tick in 0..=47 {
+    shown = "Monday's breakfast seed 1 tick {tick} ★★★"
+    expect top(screen(game)) == shown
+    if tick < 47 {
+      while top(press(game, "")) == shown {}
+    }
+  }
+}
+
+test "she comes back to the machine that was open, however she left it" {
+  with_book(() => {
+    quit(start("monday 2"), "dq")
+    (arguments, keys, place) = each(
+      ("tuesday 5", "", "Tuesday's breakfast seed 5"),
+      ("monday 1", "n", "Monday's breakfast seed 2"),
+      ("monday 1", win, "Tuesday's breakfast seed 1"),
+      ("monday 1", "{win}\rr", "Monday's breakfast seed 1"),
+    )
+    game = start(arguments)
+    _ = press(game, keys)
+    if each(false, true) { game.signal(:kill) } else { quit(game) }
+    expect top(screen(start(""))).starts_with(place)
+  })
+}
+
+test "of two games, she comes back to the one that she quit last" {
+  with_book(() => {
+    (first, second) = (start("monday 1"), start("tuesday 5"))
+    quit(second, "dq")
+    quit(first)
+    expect top(screen(start(""))).starts_with("Monday's breakfast seed 1 ")
+  })
+}
+
+test "until the book has a run or a best, the help page opens, on a Monday" {
+  with_book(() => {
+    expect opens_with_help("tuesday 5")
+    quit(start("tuesday 5"), each("uaq", "dryq"))
+    game = start_command("", has_terminal: true)
+    expect press(game, "").contains("Press Enter to play.")
+    expect top(press(game, "\r")).starts_with("Monday")
+    quit(game, "hq")
+    expect not opens_with_help("tuesday")
+    expect top(screen(start("wednesday"))).starts_with("Wednesday")
+  })
+}
+
+test "if her place is damaged, it's left alone, and runs are still saved" {
+  with_book(() => {
+    quit(start("tuesday 5"), "dq")
+    write_file("{folder}/place", "toast")
+    game = start("")
+    expect screen(game).contains("The book can't read your place in the week.")
+    expect top(screen(game)).starts_with("Monday")
+    quit(game, "dq")
+    expect read_file_bytes("{folder}/place") == copy "toast".bytes
+  })
+}
+
+test "without XDG_STATE_HOME, the book is under her home" {
+  with_book("HOME=/home/ann", () => {
+    quit(start("monday 1"), "dq")
+    expect read_file_bytes("/home/ann/.local/state/ahead-of-the-egg/monday-1.run") is not none
   })
 }

@@ -8,14 +8,14 @@ import settings
 import terminal
 import extra/term_ui as ui
 import ./app { App }
-import ./book { Book, last_wait }
+import ./book { Book }
 import ./view
-import ./week { Day, Seed }
+import ./week { Day, MachineId, Seed }
 
 // Repair a breakfast machine while it runs.
 data Options {
-  day: Day = :monday,  // the machine to start with, from monday (small) to sunday (huge)
-  seed: Seed?,         // the number at the top of the screen, to play the same machines again
+  day: Day?,    // from monday (small) to sunday (huge), or leave it out to go on where you left off
+  seed: Seed?,  // the number at the top of the screen, to play the same machines again
 }
 
 Options is cli.Cli { day as "DAY", seed as "SEED" }
@@ -29,10 +29,8 @@ const time_to_stop = 5s
 data State { app: App, book: Book }
 
 fn book_folder() -> Path? {
-  (settings.path("XDG_STATE_HOME/ahead-of-the-egg")
-      else settings.path("HOME/.local/state/ahead-of-the-egg")) catch _ {
-    none
-  }
+  chosen = settings.path("XDG_STATE_HOME/ahead-of-the-egg") catch _ { return none }
+  chosen else (settings.path("HOME/.local/state/ahead-of-the-egg") catch _ { none })
 }
 
 // Takes over the terminal, runs the view until it ends, and then puts the terminal back.
@@ -43,7 +41,7 @@ fn run_on_screen(edit state: State) -> ui.Ending {
     })
 
     // Ctrl-C and signals don't go through the view.
-    as_cleanup(() => state.book.save(edit state.app, last_wait))
+    as_cleanup(() => state.book.close(edit state.app))
     how
   })
 
@@ -55,8 +53,9 @@ fn run_on_screen(edit state: State) -> ui.Ending {
 fn main() -> u8 {
   options = cli.read<Options>("ahead-of-the-egg") catch e { return cli.report(e) }
   var book = Book.new(book_folder())
-  var app = book.open(App.new(options.day, options.seed else Seed(Random.below(fresh_seeds))))
-  app.is_reading_help = true
+  seed = options.seed else Seed(Random.below(fresh_seeds))
+  chosen = options.day.map(day => MachineId { day, seed })
+  app = book.begin(chosen, fresh: MachineId { day: :monday, seed })
   var state = State { app, book }
   ending = run_on_screen(edit state) catch e {
     return io.report(1, "ahead-of-the-egg: can't use the terminal: {e}")

@@ -51,10 +51,39 @@ pub fn Shelf.offer(self, id: MachineId, kind: Kind, record: Record, wait: Durati
   io.update(path, wait: wait, contents => merged(kind, contents, record, Clock.now().ms()))
 }
 
+// The machines that have a file.
+pub fn Shelf.machines(self) -> Set<MachineId> {
+  names = io.list_names(@folder else return Set()) catch e {
+    if is_absent(e) { return Set() }
+    fail Unreadable {}
+  }
+
+  Set.of(names.filter_map(name => MachineId.from_name(name.cut('.').0)))
+}
+
+// This file names the machine to open when she comes back.
+const place_file = "place"
+
+fn place_in(contents: [u8]) -> MachineId {
+  name = contents.strip_suffix("\n")?.utf8() else fail Unreadable {}
+  MachineId.from_name(name) else fail Unreadable {}
+}
+
+pub fn Shelf.place(self) -> MachineId? { place_in(try @contents(place_file)) }
+
+pub fn Shelf.mark_place(self, id: MachineId, wait: Duration) {
+  io.update(@path_to_write(place_file), wait: wait, contents => {
+    if contents is some(had) { _ = place_in(had) }
+    concat([id.name(), "\n"])
+  })
+}
+
+fn is_absent(error: io.Error) -> Bool { error.reason is :missing | :not_folder }
+
 fn Shelf.contents(self, name: Str) -> List<u8>? {
   folder = try @folder
   io.read("{folder}/{name}") catch e {
-    if e.reason is :missing | :not_folder { return none }
+    if is_absent(e) { return none }
     fail Unreadable {}
   }
 }

@@ -39,6 +39,11 @@ pub fn MachineId.another(self) -> MachineId { MachineId { day: @day, seed: @seed
 // Such as monday-1.
 pub fn MachineId.name(self) -> Text { "{@day.name}-{@seed}" }
 
+pub fn MachineId.from_name(name: Str) -> MachineId? {
+  (day, seed) = name.cut('-')
+  MachineId { day: try Day.from_name(day), seed: try Seed.of(try (try seed).to_int()) }
+}
+
 // The same day and seed always give the same machine.
 pub fn make_puzzle(day: Day, seed: Seed) -> Puzzle {
   var rng = random.stream(seed, Int(day))
