@@ -1,6 +1,7 @@
 // The breakfast book, as one game sees it: what's on the shelf, and what it still has to save.
 import ./app { App, resumed }
 import ./machine { Stage }
+import ./page { Page, Row }
 import ./record { Record }
 import ./score { Score }
 import ./shelf { Kind, Shelf, Unreadable }
@@ -21,6 +22,7 @@ pub type Book {
   told: List<Text> = [],  // What she's been told can't be read, since she opened the machine.
   pub readonly is_failing: Bool = false,  // Whether the last save left something out.
   pub readonly verdict: Verdict = :unknown,
+  pub page: Page? = none,
 }
 
 // How long a save waits for another game that's saving the same file. The screen stands still
@@ -34,15 +36,16 @@ pub fn Book.new(take folder: Path?) -> Book { Book { shelf: Shelf { folder } } }
 data Found { record: Record?, is_unreadable: Bool }
 
 fn Book.find(self, id: MachineId, kind: Kind, stages: [Stage]?) -> Found {
-  unsaved: read Record? = @unsaved.get((id, kind))
-  kept = @shelf.read(id, kind, stages) catch _ {
-    return Found { record: unsaved, is_unreadable: true }
+  var found = (Found { record: @shelf.read(id, kind, stages), is_unreadable: false }) catch _ {
+    Found { record: none, is_unreadable: true }
   }
 
-  is_kept = kept is some(older)
-    and (unsaved is none
-      or unsaved is some(newer) and not shelf.replaces(kind, newer, older, now()))
-  Found { record: if is_kept { kept } else { unsaved }, is_unreadable: false }
+  // As on the shelf, a record counts only on the very machine that it was played on.
+  unsaved = @unsaved.get((id, kind)) else return found
+  if stages is some(own) and unsaved.stages != own { return found }
+  if found.record is some(kept) and not shelf.replaces(kind, unsaved, kept, now()) { return found }
+  found.record = unsaved
+  found
 }
 
 fn now() -> Int { Clock.now().ms() }
@@ -58,13 +61,49 @@ fn Book.tell(edit self, edit app: App, unreadable: Str) {
   app.notice = "The book can't read {@told.join(" or ")}."
 }
 
-// Whether it has no run and no best, not even one that can't be read.
+// It's none if the machine has no run and no best, not even one that can't be read.
+fn Book.row(self, id: MachineId) -> Row? {
+  (run, best) = (@find(id, :run, none), @find(id, :best, none))
+  row = Row {
+    id,
+    played_at: max(run.record?.played_at else 0, best.record?.played_at else 0),
+    best: best.record?.score(),
+    tick: if run.record is some(record) and record.has_begun() { record.moves.size } else { none },
+    is_best_unreadable: best.is_unreadable,
+    is_run_unreadable: run.is_unreadable,
+  }
+
+  is_blank =
+    row.best is none and row.tick is none and not run.is_unreadable and not best.is_unreadable
+  if is_blank { none } else { row }
+}
+
+// This stops at the first machine that has anything, so a large book doesn't slow the start.
 fn Book.is_empty(self) -> Bool {
   machines = @shelf.machines() catch _ { return false }
-  machines.all(id => Kind.all.all(kind => {
-    found = @find(id, kind, none)
-    not found.is_unreadable and found.record?.has_begun() != true
-  }))
+  machines.all(id => @row(id) is none)
+}
+
+pub fn Book.open_page(edit self) {
+  var notice = ""
+  var machines = @shelf.machines() catch _ {
+    notice = "The book can't read its folder."
+    Set<MachineId>()
+  }
+
+  for (id, _), _ in @unsaved { machines.add(id) }
+  rows = machines.filter_map(id => @row(id)).sorted_by(row => row.played_at).reversed()
+  @page = Page { rows, notice }
+}
+
+// The machine's best, at the start of its replay. It's none if there isn't one that can be read.
+pub fn Book.replay_of_best(self, id: MachineId) -> App? {
+  fresh = App.new(id.day, id.seed)
+  found = @find(id, :best, fresh.puzzle.stages)
+  if found.is_unreadable { return none }
+  var best = resumed(fresh, try found.record) else panic("it was checked on this machine")
+  best.start_replay()
+  best
 }
 
 // Opens the machine that the game starts with: the one that she has `chosen`, or else her place in

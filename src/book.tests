@@ -2,7 +2,8 @@
 import sim
 import extra/tui
 import server/scenarios {
-  HostProcess, becomes_true, read_file_bytes, set_disk_fault, start_command, wait, write_file,
+  HostProcess, becomes_true, read_file_bytes, remove_file, set_disk_fault, start_command, wait,
+  write_file,
 }
 import ./main
 
@@ -212,10 +213,10 @@ fn breakfast(game: HostProcess, keys: Str) -> Text {
   lines[at..at + 2].map(in_dialog).join(", ")
 }
 
-// Breakfast's dialog is 56 wide, in the middle of the screen.
+// Breakfast's dialog is 58 wide, in the middle of the screen.
 fn in_dialog(line: Str) -> Text {
   var text = ""
-  for char in line.char_list()[13..67] { text.push_char(char) }
+  for char in line.char_list()[12..68] { text.push_char(char) }
   text.trim()
 }
 
@@ -368,5 +369,122 @@ test "without XDG_STATE_HOME, the book is under her home" {
   with_book("HOME=/home/ann", () => {
     quit(start("monday 1"), "dq")
     expect read_file_bytes("/home/ann/.local/state/ahead-of-the-egg/monday-1.run") is not none
+  })
+}
+
+// The machines that the book's page shows.
+fn rows(shown: Str) -> List<Text> {
+  shown.lines()
+    .filter(line => line.contains("'s seed"))
+    .map(line => line.replace("│", "").words().list().join(" "))
+}
+
+fn escape(game: HostProcess) -> Text {
+  _ = press(game, "\x1b")
+  press(game, "")
+}
+
+const down = "\x1b[B"
+
+test "the page lists her machines, replays a best, and opens one without losing another" {
+  with_book(() => {
+    first = start("monday 1")
+    expect press(first, win).contains("Replay")
+    quit(first, "\x03")
+    game = start("tuesday 5")
+    listed: List<Text> = [
+      "Tuesday's seed 5 no best yet unfinished at tick 9",
+      "Monday's seed 1 ★★★ finish 35",
+    ]
+    expect rows(press(game, "dddgdgdd1b")) == listed
+    expect press(game, "p").contains("That machine has no best yet.")
+    _ = press(game, "{down}p")
+    expect_whole_replay(game)
+    expect becomes_true(3s, () => rows(screen(game)) == listed)
+    expect top(press(game, "\r")) == "Monday's breakfast seed 1 tick 0 ★★★"
+    shown = press(game, "b\r")
+    expect top(shown) == "Tuesday's breakfast seed 5 tick 9 ★★★" and shown.contains("2 ■tortoise■")
+  })
+}
+
+test "two games keep each other's machines and bests" {
+  with_book(() => {
+    (first, second) = (start("monday 1"), start("monday 1"))
+    expect breakfast(first, win) == "★★★ finish 35, New best!"
+    expect breakfast(second, slow) == "★★★ finish 36, The best stands: ★★★ finish 35"
+    _ = press(second, "n.")
+    for game in each([first, second], [second, first]) { quit(game) }
+    expect rows(press(start(""), "b"))
+      == ["Tuesday's seed 1 no best yet unfinished at tick 1", "Monday's seed 1 ★★★ finish 35"]
+  })
+}
+
+test "a machine comes first once she plays it, even if she beats nothing, but not if she looks" {
+  with_book(() => {
+    quit(start("monday 1"), "{win}q")
+    quit(start("monday 2"), "dq")
+    game = start("monday 1")
+    (keys, first) = each(("", "seed 2"), ("{slow}\r", "seed 1"), ("dry", "seed 1"))
+    listed = rows(press(game, "{keys}b"))
+    expect listed.size == 2 and listed[0].contains(first)
+  })
+}
+
+test "no key or timer on the page touches her run, and Esc goes back to it" {
+  with_book(() => {
+    game = start("monday 1")
+    before = press(game, each("{win}\r", "{win}\rrdd", "{win}\rr{".".repeat(30)}"))
+    for keys in ["b", "da.tg12 uhrn?b", "p", "da.uhrnb", "\r", "p"] {
+      _ = press(game, keys)
+      wait(2s)
+    }
+
+    expect rows(escape(game)).size == 1 and escape(game) == before
+  })
+}
+
+test "the list scrolls" {
+  with_book(() => {
+    game = start("monday 1")
+    for _ in 0..30 { _ = press(game, "hn") }
+    expect rows(press(game, "b"))[0].contains("seed 30 ") and not screen(game).contains("seed 1 ")
+    expect rows(press(game, down.repeat(40))).last()?.contains("seed 1 ") == true
+    expect top(press(game, "\x1b[A\r")) == "Monday's breakfast seed 2 tick 0 ★"
+  })
+}
+
+test "an empty page has nothing to open, and q quits from it" {
+  with_book(() => {
+    game = start("monday 1")
+    expect press(game, "b{down}p\r").contains("It has no run and no best yet.")
+    quit(game)
+  })
+}
+
+test "the page says what it can't read, and doesn't replay it" {
+  with_book(() => {
+    quit(start("monday 1"), "{win}q")
+    write_file("{folder}/monday-2.best", read_file_bytes("{folder}/monday-1.best") else [])
+    _ = damage("monday-1.best", (edit record) => record.moves.truncate(46))
+    write_file("{folder}/monday-1.run", "toast")
+    game = start("tuesday 5")
+    expect rows(press(game, "b"))[1] == "Monday's seed 1 best can't be read run can't be read"
+
+    // The first is another machine's best, which only shows once its own machine has been made.
+    expect press(game, each("p", "{down}p")).contains("The book can't read that best.")
+  })
+}
+
+test "a run that isn't saved can be left and opened again, and q asks until it's safe" {
+  with_book(() => {
+    quit(start("tuesday 5"), "hq")
+    write_file("{folder}/monday-1.run", "toast")
+    game = start("monday 1")
+    expect top(press(game, "ddb{down}\r")) == "Not saved Tuesday's breakfast seed 5 tick 0 ★"
+    expect press(game, "q").contains("y yes")
+    expect top(press(game, "nb\r")) == "Not saved Monday's breakfast seed 1 tick 2 ★★★"
+    remove_file("{folder}/monday-1.run")
+    quit(game)
+    expect saved("monday 1") == "tick 2 ★★★"
   })
 }

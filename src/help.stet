@@ -42,12 +42,20 @@ pub fn page() -> List<List<Run>> {
       run("hook", hook_style),
       run(".", plain),
     ],
+    [run("The book saves your runs and bests: ★★★ unaided, ★★ with rewinds, and", plain)],
+    [run("★ with a hint. The most stars, and then the earliest last fit, is best.", plain)],
     [],
     hud.keys([("←→ or a d", "walk"), ("↑↓ or w s", "climb a ladder"), (".", "wait")]),
     hud.keys([("Space", "take or fit, whichever helps"), ("1 2", "fit or drop that hand's part")]),
     hud.keys([("t", "take from the machine"), ("g", "grab from the floor")]),
     hud.keys([("[ ]", "look up and down"), ("u", "rewind a tick"), ("h", "hint")]),
-    hud.keys([("r", "start again"), ("n", "new machine"), ("?", "this page"), ("q", "quit")]),
+    hud.keys([
+      ("r", "start again"),
+      ("n", "new machine"),
+      ("b", "book"),
+      ("?", "this page"),
+      ("q", "quit"),
+    ]),
     [],
     [run("Press Enter to play.", good)],
   ]

@@ -8,6 +8,7 @@ import ./forecast { Forecast }
 import ./help
 import ./hud
 import ./layout { Direction }
+import ./page { Page }
 import ./palette { danger, faint, good, hook_style, plain, run, star_style, strong }
 import ./report { Report }
 import ./scene
@@ -44,7 +45,12 @@ pub fn show(edit app: App, edit book: Book) {
     ui.quit never called or not book.is_failing
   }
 
-  draw(app, book.is_failing)
+  if edit book.page is some(page) {
+    draw_page(edit page, book.is_failing)
+  } else {
+    draw(app, book.is_failing)
+  }
+
   respond(edit app, edit book)
   keep_saving(edit app, edit book)
 }
@@ -65,6 +71,7 @@ fn respond(edit app: App, edit book: Book) {
   if app.question is some(leaving) { return confirm(edit app, edit book, leaving) }
   if is_typed('q') { quit(edit app, edit book) }
   match app.phase {
+    :playing | :served if book.page is not none => page_keys(edit app, edit book)
     :playing => playing_keys(edit app, edit book)
     :cracked => if ui.after("cracked", pause) or ui.is_pressed(:enter) { app.start_replay() }
     :replay(tick) => run_replay(edit app, tick)
@@ -77,12 +84,7 @@ fn draw(app: App, is_not_saved: Bool) {
   forecast = Forecast.new(game)
   is_playing = app.phase is :playing
   line([
-    // With a long seed, there's no room for both.
-    if is_not_saved {
-      run("Not saved          ", danger)
-    } else {
-      run("Ahead of the Egg   ", strong)
-    },
+    title(is_not_saved),
     run("{app.day.title()}'s breakfast", plain),
     run("   seed {app.seed}   tick {app.shown_tick()}", faint),
     run("   {app.slate.text()}", star_style),
@@ -93,6 +95,11 @@ fn draw(app: App, is_not_saved: Bool) {
   line(if is_playing { hud.hands(game) + hud.offers(game) } else { hud.hands(game) })
   line([message(app, forecast)])
   line(hud.keys(key_help(app)))
+}
+
+// With a long seed, the top line has no room for both.
+fn title(is_not_saved: Bool) -> Run {
+  if is_not_saved { run("Not saved          ", danger) } else { run("Ahead of the Egg   ", strong) }
 }
 
 // On a wide screen the lines stay with the building, which is in the middle.
@@ -133,6 +140,7 @@ fn key_help(app: App) -> List<(Str, Str)> {
         ("u", "rewind"),
         ("h", "hint"),
         ("[ ]", "look"),
+        ("b", "book"),
         ("?", "help"),
       ]
     }
@@ -142,6 +150,7 @@ fn key_help(app: App) -> List<(Str, Str)> {
       ("r", "start again"),
       ("n", "new machine"),
       ("p", "replay"),
+      ("b", "book"),
       ("q", "quit"),
     ]
     :cracked | :replay(_) => [("Enter", "skip"), ("q", "quit")]
@@ -162,7 +171,7 @@ fn run_replay(edit app: App, tick: Size) {
 }
 
 fn breakfast(edit app: App, edit book: Book) {
-  ui.dialog("served", "Breakfast is served", width: :fixed(56), () => {
+  ui.dialog("served", "Breakfast is served", width: :fixed(58), () => {
     for row in report.fried_egg() { ui.styled_text(row, wraps: false, align: :center) }
     ui.label("")
     for text in Report.new(app.history).lines() { ui.label(text, align: :center) }
@@ -171,11 +180,13 @@ fn breakfast(edit app: App, edit book: Book) {
     ui.styled_text([verdict(book.verdict)], align: :center)
     ui.label("")
     next = app.day.next()?.title() else "A new week"
-    keys = hud.keys([("n", next), ("p", "replay"), ("r", "play again"), ("q", "quit")])
+    keys =
+      hud.keys([("n", next), ("p", "replay"), ("r", "play again"), ("b", "book"), ("q", "quit")])
     ui.styled_text(keys, align: :center)
     if is_typed('n') { book.turn_to(edit app, app.id().next()) }
     if is_typed('p') { app.start_replay() }
     if is_typed('r') { app.restart() }
+    if is_typed('b') { book.open_page() }
     if is_typed('q') { quit(edit app, edit book) }
   })
 }
@@ -186,6 +197,44 @@ fn verdict(outcome: Verdict) -> Run {
     :stands(best) => run("The best stands: {best.text()}", plain)
     :unknown => run("The book can't read the best.", danger)
   }
+}
+
+fn draw_page(edit page: Page, is_not_saved: Bool) {
+  if page.replay is some(best) { return draw(best, is_not_saved) }
+  line([title(is_not_saved), run("The breakfast book", plain)])
+  ui.panel("", () => {
+    if page.rows.is_empty() { ui.label("It has no run and no best yet.") }
+    page.selected = ui.list("machines", page.rows.size, page.selected, at => {
+      ui.styled_text(page.rows[at].line(), wraps: false)
+    })
+  })
+
+  line([run(page.notice, danger)])
+  line(hud.keys([("↑↓", "choose"), ("Enter", "open"), ("p", "replay its best"), ("Esc", "close")]))
+}
+
+fn page_keys(edit app: App, edit book: Book) {
+  var page = book.page.take() else return
+  if edit page.replay is some(best) and best.phase is :replay(tick) {
+    run_replay(edit best, tick)
+    if best.phase is not :replay(_) { page.replay = none }
+  } else if ui.is_pressed(:escape) {
+    return
+  } else if page.rows.get(page.selected) is some(row) {
+    if ui.is_pressed(:enter) { return book.turn_to(edit app, row.id) }
+    if is_typed('p') {
+      page.replay = book.replay_of_best(row.id)
+      page.notice = if page.replay is not none {
+        ""
+      } else if row.best is none and not row.is_best_unreadable {
+        "That machine has no best yet."
+      } else {
+        "The book can't read that best."
+      }
+    }
+  }
+
+  book.page = page
 }
 
 fn show_help(edit app: App, edit book: Book) {
@@ -261,6 +310,7 @@ fn playing_keys(edit app: App, edit book: Book) {
   if is_typed(']') or ui.is_pressed(:page_down) { app.look(floors_to_scroll) }
   if is_typed('h') { app.ask_for_hint() }
   if is_typed('?') { app.is_reading_help = true }
+  if is_typed('b') { book.open_page() }
   if is_typed('u') or ui.is_pressed(:backspace) { app.rewind() }
   if is_typed('r') { ask(edit app, edit book, :restart) }
   if is_typed('n') { ask(edit app, edit book, :another_machine) }
