@@ -55,6 +55,15 @@ table title(kind: Kind) -> Str {
   :run  => "the saved run"
 }
 
+// Saving can leave her a notice, and changes nothing else.
+spec fn is_untouched(app: App, before: App) -> Bool {
+  app.history == before.history
+    and app.puzzle == before.puzzle
+    and app.slate == before.slate
+    and app.phase == before.phase
+    and app.question == before.question
+}
+
 fn Book.tell(edit self, edit app: App, unreadable: Str) {
   if @told.has(unreadable) { return }
   @told.push(unreadable)
@@ -127,6 +136,14 @@ const place_title = "your place in the week"
 
 // Takes up a machine that has just been made, from wherever its unfinished run stopped.
 fn Book.open(edit self, take fresh: App) -> App {
+  // She's just where the run that was found stopped, and not a tick later.
+  claim last Book.find(kind: :run) returned found and match found.record {
+    some(record) => result.history.moves == record.moves
+      and result.slate == record.slate
+      and result.puzzle.stages == record.stages
+    none => result.history.moves == old fresh.history.moves
+  }
+
   found = @find(fresh.id(), :run, fresh.puzzle.stages)
   record = found.record else fresh.record(0)
   var opened = resumed(fresh, record) else panic("it was checked on this machine")
@@ -151,6 +168,8 @@ pub fn Book.turn_to(edit self, edit app: App, id: MachineId) {
 
 // The last save. It marks her place again, since another game may have marked its own.
 pub fn Book.close(edit self, edit app: App) {
+  claim is_untouched(app, old app)
+
   @is_place_saved = false
   @save(edit app, last_wait)
 }
@@ -158,6 +177,8 @@ pub fn Book.close(edit self, edit app: App) {
 // Notes whatever the last key did to the run. Moves wait for the next `save`, but a star that's
 // lost is saved at once, so that a kill can't win it back.
 pub fn Book.follow(edit self, edit app: App) {
+  claim is_untouched(app, old app)
+
   is_cracked = app.history.now.reaction.status is :cracked
   place = if is_cracked { app.id().next() } else { app.id() }
   is_urgent = app.slate != @seen.slate or @place != place
@@ -195,6 +216,8 @@ pub fn Book.has_unsaved(self) -> Bool { not @unsaved.is_empty() or not @is_place
 
 // Saves all that it can, and keeps the rest for another try.
 pub fn Book.save(edit self, edit app: App, wait: Duration) {
+  claim is_untouched(app, old app)
+
   var refused = Set<MachineId>()
   for key in @unsaved.keys().sorted_by(key => key.1 is :run) {
     (id, kind) = key
@@ -231,6 +254,16 @@ pub fn Book.save(edit self, edit app: App, wait: Duration) {
 
 // Whether she has to be asked before she quits, going by the last save.
 pub fn Book.would_lose_a_run(self, app: App) -> Bool {
+  claim if @is_failing
+      and app.history.tick() > 0
+      and app.history.now.reaction.status is not :cracked {
+    result
+  }
+
+  claim every id: MachineId {
+    if @unsaved.get((id, :run)) is some(run) and run.moves.size > 0 { result }
+  }
+
   (@is_failing and app.is_mid_run())
     or @unsaved.any((key, record) => key.1 is :run and not record.moves.is_empty())
 }

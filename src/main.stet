@@ -9,6 +9,7 @@ import terminal
 import extra/term_ui as ui
 import ./app { App }
 import ./book { Book }
+import ./shelf { Shelf }
 import ./view
 import ./week { Day, MachineId, Seed }
 
@@ -25,6 +26,9 @@ const fresh_seeds = 100_000
 
 // How long the program has to finish after a signal such as SIGTERM.
 const time_to_stop = 5s
+
+// These are the only ways in which the book is written, and both read what they would replace.
+claim never uses files except [files.read, Shelf.offer, Shelf.mark_place]
 
 data State { app: App, book: Book }
 

@@ -50,14 +50,14 @@ pub spec fn is_one_tick(before: Reaction, after: Reaction, stages: [Stage]) -> B
       and after.motion == before.motion
       and after.ticks_left == before.ticks_left - 1
   } else if before.front < stages.size and stages[before.front].part is some(:egg) {
-    after.front == before.front and after.status is :cracked
+    after.front == before.front and after.motion == before.motion and after.status is :cracked
   } else if next < stages.size and accepts(stages[next], before.motion) {
     after.front == next and match stages[next].part {
       some(part) => after.motion == part.delivers and after.ticks_left == part.ticks
       none => after.motion == before.motion and after.ticks_left == 1
     }
   } else {
-    after.front == before.front and after.status is :jammed
+    after.front == before.front and after.motion == before.motion and after.status is :jammed
   }
 }
 

@@ -29,10 +29,22 @@ pub fn Record.play_on(self, stages: [Stage]) -> History? {
     stages == @stages and rules.is_start(run.at(0), stages) and run.moves == @moves
   }
 
+  // Whichever run was recorded is the one that comes out, tick for tick.
+  claim every played: History {
+    if stages == @stages and rules.is_start(played.at(0), stages) and played.moves == @moves {
+      result is some(run) and every tick in 0..=played.tick() { run.at(tick) == played.at(tick) }
+    }
+  }
+
   if stages != @stages or stages.is_empty() { return none }
   var run = History.new(Game.new(copy stages))
   for at, move in @moves {
     invariant rules.is_start(run.at(0), stages) and run.moves == @moves[..at]
+    invariant every played: History {
+      if rules.is_start(played.at(0), stages) and played.moves == @moves {
+        every tick in 0..=at { run.at(tick) == played.at(tick) }
+      }
+    }
 
     run.play(move) catch _ { return none }
   }
@@ -52,6 +64,8 @@ pub fn Record.decode(contents: [u8]) -> Record? {
   if contents[..checksum_size] != checksum_line(body).bytes { return none }
   json.decode_saved<Record>(body) catch _ { return none }
 }
+
+pub proof fn it_reads_back(record: Record) { claim Record.decode(record.encode()) == record }
 
 const checksum_size = 9
 

@@ -18,6 +18,13 @@ pub data Shelf { folder: Path? }
 // The record in a file, if it could have been saved there. Without the machine's `stages`, which
 // are slow to make, the record's own are taken on trust.
 fn sound_record(kind: Kind, contents: [u8], stages: [Stage]?) -> Record {
+  claim if succeeds {
+    Record.decode(contents) == result
+      and (stages is none or stages == result.stages)
+      and result.play_on(result.stages) is some(run)
+      and (run.now.reaction.status is :cracked) == (kind is :best)
+  }
+
   record = Record.decode(contents) else fail Unreadable {}
   run = record.play_on(stages else record.stages) else fail Unreadable {}
   if (run.now.reaction.status is :cracked) != (kind is :best) { fail Unreadable {} }
@@ -36,6 +43,23 @@ pub fn replaces(kind: Kind, offered: Record, kept: Record, now: Int) -> Bool {
 
 // What a machine's file should hold once it has been offered this record.
 fn merged(kind: Kind, contents: [u8]?, offered: Record, now: Int) -> List<u8> {
+  // What's damaged is never overwritten.
+  claim if succeeds and contents is some(had) { sound_record(kind, had, offered.stages) succeeds }
+  claim if succeeds { contents == result or result == offered.encode() }
+
+  // A best gives way to one with more stars, or as many and an earlier finish, and to no other.
+  claim if succeeds
+      and kind is :best
+      and contents is some(had)
+      and Record.decode(had) is some(kept) {
+    (new, was) = (offered.score(), kept.score())
+    if new.slate.stars > was.slate.stars or (new.slate == was.slate and new.finish < was.finish) {
+      result == offered.encode()
+    } else {
+      result == had
+    }
+  }
+
   had = contents else return offered.encode()
   kept = sound_record(kind, had, offered.stages)
   if replaces(kind, offered, kept, now) { offered.encode() } else { copy had }

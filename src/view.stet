@@ -25,7 +25,8 @@ const pause = 1200ms
 // Saving after every key would slow a held one down. A kill mustn't lose more than a second.
 const save_period = 500ms
 
-// This runs again after every key or timer, so it changes the state only inside a handler.
+// This runs again after every key or timer, so it changes the run only inside a handler. The book
+// then follows each change once.
 pub fn show(edit app: App, edit book: Book) {
   // While a run is replayed, no key or timer changes it, or moves the replay on by more than a
   // tick. The only question that it can open is whether to quit.
@@ -38,11 +39,16 @@ pub fn show(edit app: App, edit book: Book) {
   // The machine never runs by the clock. It takes a key to change the run at all.
   claim app.history == old app.history or ui.is_pressed returned true
 
-  // A run that she could still win is never lost by quitting, unless she has been asked.
-  claim if old app.question is none
-      and old app.history.moves.size > 0
-      and old app.history.now.reaction.status is not :cracked {
-    ui.quit never called or not book.is_failing
+  // She quits without being asked only if the book says that no run would be lost.
+  claim before ui.quit() {
+    old app.question is some(:quit) or last Book.would_lose_a_run returned false
+  }
+
+  // Nothing on the book's page moves her machine on, though Enter can put another in its place.
+  claim if old book.page is not none
+      and old app.question is none | some(:quit)
+      and old app.phase is :playing | :served {
+    app.history == old app.history or Book.turn_to called
   }
 
   if edit book.page is some(page) {
@@ -252,6 +258,8 @@ fn show_help(edit app: App, edit book: Book) {
 }
 
 fn quit(edit app: App, edit book: Book) {
+  claim before ui.quit() { Book.save called }
+
   book.save(edit app, last_wait)
   if book.would_lose_a_run(app) { app.question = :quit } else { ui.quit() }
 }
