@@ -488,3 +488,36 @@ test "a run that isn't saved can be left and opened again, and q asks until it's
     expect saved("monday 1") == "tick 2 ★★★"
   })
 }
+
+test "whatever fails as the egg cracks, nothing is damaged, and the best is no worse" {
+  with_book(() => {
+    quit(start("monday 1"), "{slow}q")
+    quit(start("monday 1"), "{win.trim_suffix("\r")}q")
+    simulate(() => {
+      game = start_command("monday 1", has_terminal: true)
+      game.type_text("\r\x03")
+      _ = game.wait_for_exit(1m)
+    })
+
+    // Either the win is in the book, or the run that's about to win still is.
+    expect rows(press(start("tuesday 5"), "b")) is ["Monday's seed 1 ★★★ finish 35"]
+      | ["Monday's seed 1 ★★★ finish 35 unfinished at tick 35"]
+      | ["Monday's seed 1 ★★★ finish 36 unfinished at tick 35"]
+  })
+}
+
+test "two games that crack their eggs at once leave the better best" {
+  with_book(() => {
+    (first, second) = (start("monday 1"), start("monday 1"))
+    _ = press(first, win.trim_suffix("\r"))
+    _ = press(second, slow.trim_suffix("\r"))
+    simulate(only: [], () => {
+      sim.set_max_delay(10ms)
+      for game in [first, second] { game.type_text("\rq") }
+      for game in [first, second] { expect game.wait_for_exit(1m) == 0 }
+    })
+
+    sim.set_max_delay(0ms)
+    expect rows(press(start(""), "b")) == ["Monday's seed 1 ★★★ finish 35"]
+  })
+}

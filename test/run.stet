@@ -1,6 +1,8 @@
 // Plays the largest machine in the built program, PROGRAM, on a terminal of its own. It knows only
-// what's on the screen, and follows the hints from the marble to the egg.
+// what's on the screen, and follows the hints from the marble to the egg. It quits just before
+// the end, and comes back to a book of 1,000 machines.
 import exec
+import io
 import net
 import settings
 import tasks
@@ -42,7 +44,10 @@ fn keys_for(screen: Str) -> Text {
   keys + if hands.cut('2').0.contains(part) { "1" } else { "2" }
 }
 
-fn main() {
+const book: Path = "state/ahead-of-the-egg"
+
+// Runs the game until `play` has returned, and then quits it.
+fn run_game<E>(is_chosen: Bool, play: fn(net.Conn, edit tui.Pane) fails E) {
   program = settings.program("PROGRAM") else panic("PROGRAM isn't set")
   options = exec.Start {
     input: :terminal,
@@ -53,23 +58,50 @@ fn main() {
     input_permit: exec.any_input(),
   }
 
-  :started(child) = exec.start("{program} sunday 3", options) else panic("it didn't start")
+  command: exec.Command = if is_chosen { "{program} sunday 3" } else { "{program}" }
+  :started(child) = exec.start(command, options) else panic("it didn't start")
   terminal = Exec.stream(child, :input) else panic("it has no terminal")
-  var pane = tui.Pane.new(80, 24, 0), tick = 0
-  _ = press(terminal, edit pane, "", "Press Enter to play.")
-  var screen = press(terminal, edit pane, "\r", "Needs")
-  while not screen.contains("Every link is sound") {
-    keys = keys_for(press(terminal, edit pane, "h", "Hint:"))
-    tick += keys.size
-    screen = press(terminal, edit pane, keys, "tick {tick}")
-  }
-
-  _ = press(terminal, edit pane, "\r", "Replay")
-  _ = press(terminal, edit pane, "", "tick 3")
-  _ = press(terminal, edit pane, "\r", "21 repairs")
+  var pane = tui.Pane.new(80, 24, 0)
+  play(terminal, edit pane)
   terminal.add("q".bytes)
 
   // Read to the end, since it can't end while the terminal's buffer is full.
   while tasks.limit_waits(10s, () => terminal.next()) is not none {}
   if not exec.wait_for_end(child) is :exited(0) { panic("it didn't end cleanly") }
+}
+
+// Copies stand in for the other machines, which would take over a minute to make.
+fn fill_book(name: Str) {
+  contents = io.read("{book}/sunday-3.{name}")
+  for seed in 4..1003 {
+    io.save("{book}/sunday-{seed}.{name}", contents, durable: false)
+  }
+}
+
+fn main() {
+  var tick = 0
+  run_game(is_chosen: true, (terminal, edit pane) => {
+    _ = press(terminal, edit pane, "", "Press Enter to play.")
+    var screen = press(terminal, edit pane, "\r", "Needs")
+    while not screen.contains("Every link is sound") {
+      keys = keys_for(press(terminal, edit pane, "h", "Hint:"))
+      tick += keys.size
+      screen = press(terminal, edit pane, keys, "tick {tick}")
+    }
+  })
+
+  fill_book("run")
+  run_game(is_chosen: false, (terminal, edit pane) => {
+    _ = press(terminal, edit pane, "", "seed 3   tick {tick}   ★\n")
+    _ = press(terminal, edit pane, "\r", "Replay")
+    _ = press(terminal, edit pane, "", "tick 3")
+    screen = press(terminal, edit pane, "\r", "21 repairs")
+    if not screen.contains("New best!") { panic("it isn't a new best") }
+  })
+
+  fill_book("best")
+  run_game(is_chosen: false, (terminal, edit pane) => {
+    _ = press(terminal, edit pane, "", "Monday's breakfast   seed 4   tick 0")
+    _ = press(terminal, edit pane, "b", "★ finish {tick}")
+  })
 }
