@@ -35,7 +35,7 @@
 - A detour also mends a gap that has its motions, and can be scavenged like any other part unless it burns.
 - A missing fuse is always lying somewhere on the floor. Another missing part may be gone for good, and then its twin has to be scavenged.
 - `r` and `n` ask first in the middle of a run, which is after tick 0 and before the egg cracks, jammed or not. At tick 0, `r` wipes the slate unasked, and `n` leaves it in the book.
-- `q` asks only if a run that's under way isn't saved, even one on a machine that she has left. Ctrl-C never asks.
+- While the screen says "Not saved", `q` asks in the middle of a run, and also if a run that she left on another machine isn't saved. Ctrl-C never asks.
 - A hint goes away if she rewinds to before its advice begins. It never repeats her own moves as advice.
 - After Sunday comes Monday, with the next seed.
 - A run begins at her first move or hint. A refused move doesn't begin one, and the book doesn't keep a hint's advice.

@@ -3,7 +3,7 @@
 Walk through a huge breakfast machine while it runs, repairing each link just before the chain reaction arrives.
 
 ```text
- Ahead of the Egg   Tuesday's breakfast   seed 5   tick 9
+ Ahead of the Egg   Tuesday's breakfast   seed 5   tick 9   ★★★
  ·+·■──Ö∪──××────××+─0
   ╲ ╱                ▄▄              ╭──╮ ~~~                            O
    ║╲            ▄▄▀▀       o▄▖     ▟████▙▞~  ━━━━━━╲●╱  █▆▄▂           ▟█▙
@@ -26,14 +26,14 @@ Walk through a huge breakfast machine while it runs, repairing each link just be
  Needs  §trapdoor● in 12 ↓1   ●seesaw§ in 14 ↓1   ●ramp● in 25 ↓2   +1
  Hands  1 empty        2 ■tortoise■   Space: pick up the trapdoor
  The skittle stage takes a marble and gives a push, in 2 ticks.
- ←↑↓→ walk  Space take/fit  . wait  u rewind  h hint  [ ] look  ? help
+ ←↑↓→ walk  Space take/fit  . wait  u rewind  h hint  [ ] look  b book  ? help
 ```
 
 ## Running it
 It wants a UTF-8 terminal of at least 80 by 24. A taller one shows more floors.
 
     stet build
-    tmp/main               # Monday's machine, with a fresh seed
+    tmp/main               # where you left off, or at first Monday's machine, with a fresh seed
     tmp/main sunday        # the largest: 77 stages and 21 gaps
     tmp/main tuesday 5     # the one above, since a day and a seed always give the same machine
 
@@ -58,7 +58,20 @@ The line under the title is the whole chain: `×` is a gap, `∪` a hook, `+` a 
 | `[` `]` | Look at other floors |
 | `u` `h` | Rewind a tick, or get a hint |
 | `r` `n` `p` | Start again, get a new machine, or replay a run that has ended |
+| `b` | Open the book |
 | `?` `q` | Help, or quit |
+
+## The breakfast book
+The book keeps each machine's unfinished run and its best. It saves by itself: quitting loses nothing, and a kill loses a second at most. However you open a machine, its run goes on where it stopped. With no arguments, the game opens the machine that you last had open, or the next in the week if you had just cracked its egg.
+
+- **Stars.** An egg earns ★★★ with no hint and no rewind, ★★ with rewinds but no hint, and otherwise ★. The top line shows what the run can still earn, and only starting afresh wins a star back.
+- **Bests.** A run's finish is the tick on which you last fitted a part. The best has the most stars, and then the earliest finish. A tie keeps the older one.
+- **Discarding.** In mid-run `r` and `n` ask, and a yes discards the run, but never a best.
+- **The page.** `b` lists your machines, most recently played first. Up and down choose one, Enter opens it and keeps the run that you leave, `p` replays its best, and Esc closes the page.
+- **Two games** can be open at once. On the same machine, the run that was played last is kept.
+- **Trouble.** If a save fails, the top line says "Not saved", and `q` asks before it drops a run, until a later try works. The game says what it can't read, and leaves it as it is. To save there again, move the damaged file away.
+
+The book is the folder ahead-of-the-egg, under `$XDG_STATE_HOME` or else `~/.local/state`. Monday's seed 1 is in monday-1.run and monday-1.best, each a checksum and a line of JSON, and the file named place says where you come back to.
 
 ## What's proved
 **For every machine and every move:**
@@ -76,8 +89,14 @@ The line under the title is the whole chain: `×` is a gap, `∪` a hook, `+` a 
 - Its record begins at the marble of the machine that was checked, and each tick in it is what one allowed move made of the tick before. Rewinding restores the previous tick exactly.
 - Only a key changes the run, and never a timer. Looking at other floors, asking for a hint and replaying take no time. That a key makes one move, and which, is only tested.
 - Only a run that has ended is replayed, and breakfast is served only if the egg cracked. That a cracked egg starts the replay is only tested.
-- `q` never quits a run that's under way or jammed without asking first. What the answers do, and that `r` and `n` ask too, are only tested.
+- `q` tries to save first, and doesn't quit without asking while the book holds a run with moves that it has still to save. That the book notices each move and each failed save, what the answers do, and that `r` and `n` ask, are only tested.
 - The replay starts at the marble, and each step of it goes to the very next tick of the record, until the last. No key or timer changes the run meanwhile, or jumps over a tick. That the timer keeps the replay going, and that nothing but the player cuts it short, are only tested.
+
+**For the book:**
+- A record reads back from its bytes unchanged, and gives the very run that went in, tick for tick, with its stars. It's never played on another machine, or past a move that the rules refuse. Which record is found for a machine, and when one is saved, are only tested.
+- A hint leaves one star and a rewind at most two, nothing else costs one, and only starting afresh wins one back. A record has the stars of its run, and its finish is its last fit.
+- What's worked out for a best's file gives up the old best just for one with more stars, or as many and an earlier finish. Nothing is worked out for a run or a best that fails its checksum or the rules, or for a best that doesn't crack its egg. That just this reaches the disk, through crashes and with two games at once, is only tested.
+- Saving never changes the run or its stars, and a machine opens at just the tick of the record that was found. On the book's page nothing changes the run, short of opening a machine.
 
 **Checked as each machine is made:** the whole machine runs from its marble to its egg, the one that you play is that one less some parts, and a list of allowed moves repairs it in time. It's proved that no puzzle can skip this check, and that any which passes it has all three. A machine that failed it would stop the game with a panic. That the builder and the planner never propose one is only tested.
 
@@ -85,6 +104,7 @@ The line under the title is the whole chain: `×` is a gap, `∪` a hook, `+` a 
 - That the search for a machine ends (Sunday's took about half a second at worst, over 3,000 seeds), that a seed keeps its machine, and that a missing fuse lies on the floor.
 - All that's drawn, since the proofs stop at the tick that's chosen for drawing. One test plays Sunday's machine by its keys, and compares each picture of the replay with the one that was played.
 - What Space does, that Enter lets only a sound machine run, what a refusal advises, and the report at breakfast.
+- The book's list, where you come back to, and which of two games' runs is kept. The list doesn't make each machine, so a sound file under another machine's name is only refused when it's opened or replayed.
 - The hints. A hint can miss a way that exists, and then asks you to rewind further than you need to.
 
 Most of the proofs are about calls that return, so they don't rule out a panic. Indexes and sums are proved or checked at run time.
@@ -96,7 +116,8 @@ Most of the proofs are about calls that return, so they don't rule out a panic. 
 | rules | The rules of a move again, written out for the proofs alone |
 | builder, week, puzzle | Making a machine, breaking it and checking it |
 | forecast, routes, planner, hint | Looking ahead |
+| score, record, shelf, book | Stars, a run as it's saved, the book's files, and when they're read and written |
 | app, controls, view, main | The interface's state and its keys |
-| scene, sprites, hud, words, help, report, palette | What's drawn. The parts' pictures are in sprites.txt |
+| scene, sprites, hud, words, help, report, page, palette | What's drawn. The parts' pictures are in sprites.txt |
 
-test/run.stet plays Sunday's machine through in the built program.
+test/run.stet plays Sunday's machine through in the built program, quitting on the way, with 1,000 machines in the book.
