@@ -95,7 +95,7 @@ The book is the folder ahead-of-the-egg, under `$XDG_STATE_HOME` or else `~/.loc
 **For the book:**
 - A record reads back from its bytes unchanged, and gives the very run that went in, tick for tick, with its stars. It's never played on another machine, or past a move that the rules refuse. Which record is found for a machine, and when one is saved, are only tested.
 - A hint leaves one star and a rewind at most two, nothing else costs one, and only starting afresh wins one back. A record has the stars of its run, and its finish is its last fit.
-- What's worked out for a best's file gives up the old best just for one with more stars, or as many and an earlier finish. Nothing is worked out for a run or a best that fails its checksum or the rules, or for a best that doesn't crack its egg. That just this reaches the disk, through crashes and with two games at once, is only tested.
+- When a file's new contents are chosen, a best gives way just to one with more stars, or as many and an earlier finish. Nothing takes the place of a record that can't be decoded, a run that the rules refuse or a best that doesn't crack its egg. That the checksum catches other damage, and that what's chosen reaches the disk whole, through crashes and with two games at once, are only tested.
 - Saving never changes the run or its stars, and a machine opens at just the tick of the record that was found. On the book's page nothing changes the run, short of opening a machine.
 
 **Checked as each machine is made:** the whole machine runs from its marble to its egg, the one that you play is that one less some parts, and a list of allowed moves repairs it in time. It's proved that no puzzle can skip this check, and that any which passes it has all three. A machine that failed it would stop the game with a panic. That the builder and the planner never propose one is only tested.
