@@ -1,9 +1,7 @@
 # Notes
 
 ## Open questions about the spec
-- **Is a book that only knows her place empty?** The ticket doesn't say. It is: until it has a run or a best, the help page opens, and a start with no arguments takes a fresh Monday.
-- **Should `q` ask when only a best isn't saved?** It asks "as today", which is only for a run that's under way. So at breakfast the screen says "Not saved", and `q` quits.
-- **How does she get rid of damage?** The game never overwrites it, so that run or best goes unsaved until she moves the file away herself.
+- **Should `c` ever ask on the replay of her own jam or egg?** The ticket only has it ask for a best, but also says that taking over never discards another run without her yes. So it asks there too, if a second game has since saved other moves on that machine.
 
 ## Rules that must always hold
 1. A part fires when its neighbor delivers the kind of motion that it accepts, and never otherwise.
@@ -18,9 +16,12 @@
 10. A best never gets worse, and never has more stars than it earned.
 11. Nothing to do with the book moves the machine on.
 12. Whatever is damaged in the book is never played, replayed or overwritten.
+13. She takes over exactly what was on the screen, and her run up to there is the one that was replayed.
+14. Taking over never discards the moves of another unfinished run without her yes.
 
 ## Other rules
 - She may rewind. That takes the whole world back to an earlier tick, so "spent fuses stay spent" holds along any one run, and no fuse is ever gained by it.
+- Taking over is a rewind of the run that's replayed. So one that had a hint stays at ★, and the stars of the run that it replaces don't count.
 - Taking, fitting, dropping and waiting each take one tick, as walking does.
 - Detours go on the hooks, which are stages that are left free for one. An empty hook passes on whatever motion it gets.
 - A hint needn't find every way. Once she has left the known plan, it tries the likely errands and the rest of that plan, and if neither works it asks her to rewind.
@@ -35,12 +36,14 @@
 - A detour also mends a gap that has its motions, and can be scavenged like any other part unless it burns.
 - A missing fuse is always lying somewhere on the floor. Another missing part may be gone for good, and then its twin has to be scavenged.
 - `r` and `n` ask first in the middle of a run, which is after tick 0 and before the egg cracks, jammed or not. At tick 0, `r` wipes the slate unasked, and `n` leaves it in the book.
-- While the screen says "Not saved", `q` asks in the middle of a run, and also if a run that she left on another machine isn't saved. Ctrl-C never asks.
+- While the screen says "Not saved", `q` asks in the middle of a run, and also if a run that she left on another machine isn't saved. It doesn't ask when only a best is unsaved. Ctrl-C never asks.
 - A hint goes away if she rewinds to before its advice begins. It never repeats her own moves as advice.
 - After Sunday comes Monday, with the next seed.
 - A run begins at her first move or hint. A refused move doesn't begin one, and the book doesn't keep a hint's advice.
-- A move, a rewind or the first hint counts as playing a machine. Opening it, replaying it or discarding its run doesn't.
+- A book that only knows her place is empty: the help page opens, and a start with no arguments takes a fresh Monday.
+- A move, a rewind, taking over or the first hint counts as playing a machine. Opening it, replaying it or discarding its run doesn't.
 - A finish counts any part that she fitted, even one that the machine didn't need.
 - What can't be saved is kept until she quits, and tried again. Meanwhile it's in the book's page, and she can go back to it.
 - A damaged run doesn't stop that machine's best from being saved, nor a damaged best its run. If her place in the week is damaged, the game chooses as with an empty book.
+- `c` doesn't ask about a damaged run, which stays as it is while she plays on unsaved. It does ask if the run's file can't be opened, since that may hold moves.
 - Discarding a run doesn't discard one that another game has played since. Of two games, the one that last quit or changed machines says where she comes back to.
