@@ -26,6 +26,7 @@ pub type App {
   pub readonly history: History,
   pub readonly slate: Slate = :clean,
   pub readonly phase: Phase = :playing,
+  pub stepped_at: Duration? = none,  // The time of the frame in which the replay last moved on.
   pub is_reading_help: Bool = false,
   pub question: Leaving? = none,
   pub readonly looking_at: Size? = none,  // The floor that the player has scrolled to.
@@ -205,6 +206,13 @@ pub fn App.advance_replay(edit self) {
   }
 }
 
+// A timer that's due goes before a key that's waiting, and the screen is drawn only after both. So
+// a step that the replay took in this very frame is one that she hasn't seen.
+pub fn App.undo_unseen_step(edit self, now: Duration) {
+  if @phase is :replay(tick) and tick > 0 and @stepped_at == now { @phase = :replay(tick - 1) }
+  @stepped_at = none
+}
+
 pub fn App.end_replay(edit self) {
   @phase = if @history.now.reaction.status is :cracked { :served } else { :playing }
 }
@@ -216,6 +224,16 @@ pub fn App.rewind(edit self) {
 
   if @history.tick() == 0 { return }
   @rewind_to(@history.tick() - 1)
+  if @slate is :clean { @slate = :rewound }
+}
+
+// On a replay's last tick the machine has stopped, so there's nothing to play on from.
+pub fn App.can_take_over(self) -> Bool { @phase is :replay(tick) and tick < @history.tick() }
+
+// Stops the replay, for her to play on from the tick that it shows.
+pub fn App.take_over(edit self) {
+  if not @can_take_over() { return }
+  @rewind_to(@shown_tick())
   if @slate is :clean { @slate = :rewound }
 }
 

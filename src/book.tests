@@ -305,9 +305,9 @@ test "she comes back to her run, and after breakfast to the next day" {
   })
 }
 
-fn expect_whole_replay(game: HostProcess) {
+fn expect_whole_replay(game: HostProcess, stars: Str = "★★★") {
   for tick in 0..=47 {
-    shown = "Monday's breakfast seed 1 tick {tick} ★★★"
+    shown = "Monday's breakfast seed 1 tick {tick} {stars}"
     expect top(screen(game)) == shown
     if tick < 47 {
       while top(press(game, "")) == shown {}
@@ -519,5 +519,63 @@ test "two games that crack their eggs at once leave the better best" {
 
     sim.set_max_delay(0ms)
     expect rows(press(start(""), "b")) == ["Monday's seed 1 ★★★ finish 35"]
+  })
+}
+
+// Types keys that start a replay, and lets it run past the marble until it shows this tick.
+fn watch(game: HostProcess, keys: Str, until: Int) {
+  _ = press(game, keys)
+  wait(1200ms + 160ms * (until - 1))
+  expect top(screen(game)).contains("tick {until} ")
+}
+
+test "she takes over the replay of a jam, and the machine waits for her" {
+  with_book(() => {
+    game = start("tuesday 5")
+    jammed = press(game, ".".repeat(14))
+    expect jammed.contains("Jammed!") and press(game, "c") == jammed
+    watch(game, "p", until: 6)
+    shown = press(game, "c")
+    expect top(shown) == "Tuesday's breakfast seed 5 tick 6 ★★" and shown.contains("←↑↓→ walk")
+    wait(5s)
+    expect screen(game) == shown and saved("tuesday 5") == "tick 6 ★★"
+    expect top(press(game, "u")).ends_with("tick 5 ★★")
+  })
+}
+
+test "she takes over an egg that she has just cracked, and its best stands" {
+  set_time_limit(120s)
+  with_book(() => {
+    game = start("monday 1")
+    watch(game, slow, until: 34)
+    expect press(game, "c").contains("1 §trapdoor●")
+    _ = press(game, "1\r")
+    expect_whole_replay(game, stars: "★★")
+    expect breakfast(game, "") == "★★ finish 35, The best stands: ★★★ finish 36"
+  })
+}
+
+test "c does nothing on a replay's last tick, and costs a star even on its first" {
+  with_book(() => {
+    game = start("monday 1")
+    watch(game, win, until: 47)
+    last = screen(game)
+    expect press(game, "c") == last
+    expect breakfast(game, "") == "★★★ finish 35, New best!"
+    expect top(press(game, "pc")) == "Monday's breakfast seed 1 tick 0 ★★"
+    expect top(press(game, "r")) == "Monday's breakfast seed 1 tick 0 ★★★"
+  })
+}
+
+test "if a slow save holds the screen still, c takes the tick that she sees" {
+  with_book(() => {
+    game = start("tuesday 5")
+    set_disk_fault(:slow(1s))
+    _ = press(game, "{".".repeat(14)}p")
+    wait(1500ms)
+    expect top(press(game, "c")).ends_with("tick 0 ★★★")
+    set_disk_fault(:ok)
+    wait(5s)
+    expect top(screen(game)).ends_with("tick 0 ★★")
   })
 }

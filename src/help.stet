@@ -49,6 +49,7 @@ pub fn page() -> List<List<Run>> {
     hud.keys([("Space", "take or fit, whichever helps"), ("1 2", "fit or drop that hand's part")]),
     hud.keys([("t", "take from the machine"), ("g", "grab from the floor")]),
     hud.keys([("[ ]", "look up and down"), ("u", "rewind a tick"), ("h", "hint")]),
+    hud.keys([("c", "take over from a replay, which counts as a rewind")]),
     hud.keys([
       ("r", "start again"),
       ("n", "new machine"),

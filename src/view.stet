@@ -80,7 +80,9 @@ fn respond(edit app: App, edit book: Book) {
     :playing | :served if book.page is not none => page_keys(edit app, edit book)
     :playing => playing_keys(edit app, edit book)
     :cracked => if ui.after("cracked", pause) or ui.is_pressed(:enter) { app.start_replay() }
-    :replay(tick) => run_replay(edit app, tick)
+    :replay(tick) => {
+      if wants_to_take_over(edit app) { app.take_over() } else { run_replay(edit app, tick) }
+    }
     :served => breakfast(edit app, edit book)
   }
 }
@@ -159,7 +161,8 @@ fn key_help(app: App) -> List<(Str, Str)> {
       ("b", "book"),
       ("q", "quit"),
     ]
-    :cracked | :replay(_) => [("Enter", "skip"), ("q", "quit")]
+    :cracked => [("Enter", "skip"), ("q", "quit")]
+    :replay(_) => [("c", "take over"), ("Enter", "skip"), ("q", "quit")]
     :served => []
   }
 }
@@ -172,8 +175,18 @@ fn run_replay(edit app: App, tick: Size) {
     ui.every("replay", replay_tick)
   }
 
-  if is_due { app.advance_replay() }
+  if is_due {
+    app.advance_replay()
+    app.stepped_at = ui.elapsed()
+  }
+
   if ui.is_pressed(:enter) or ui.is_pressed(:escape) { app.end_replay() }
+}
+
+fn wants_to_take_over(edit replayed: App) -> Bool {
+  if not is_typed('c') { return false }
+  replayed.undo_unseen_step(ui.elapsed())
+  replayed.can_take_over()
 }
 
 fn breakfast(edit app: App, edit book: Book) {
