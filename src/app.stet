@@ -17,7 +17,7 @@ pub type Phase =
   | served
 
 // What she's asked to confirm in the middle of a run, since these keys are close to the others.
-pub type Leaving = quit | restart | another_machine
+pub type Leaving = quit | restart | another_machine | take_over
 
 pub type App {
   pub readonly day: Day,

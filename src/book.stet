@@ -147,9 +147,7 @@ fn Book.open(edit self, take fresh: App) -> App {
   found = @find(fresh.id(), :run, fresh.puzzle.stages)
   record = found.record else fresh.record(0)
   var opened = resumed(fresh, record) else panic("it was checked on this machine")
-  @seen = record
-  @place = none
-  @told.clear()
+  @start_following(record)
   if found.is_unreadable { @tell(edit opened, title(:run)) }
   if @find(fresh.id(), :best, fresh.puzzle.stages).is_unreadable {
     @tell(edit opened, title(:best))
@@ -158,12 +156,38 @@ fn Book.open(edit self, take fresh: App) -> App {
   opened
 }
 
+// Forgets the machine that was open, for one whose run is in this record.
+fn Book.start_following(edit self, take record: Record) {
+  @seen = record
+  @place = none
+  @told.clear()
+}
+
 // Opens another machine, and keeps the run that she leaves.
 pub fn Book.turn_to(edit self, edit app: App, id: MachineId) {
   @follow(edit app)
   @save(edit app, last_wait)
   app = @open(App.new(id.day, id.seed))
   @follow(edit app)
+}
+
+// Opens the machine of a best that's being replayed, for her to play on from there. That takes the
+// place of its unfinished run, while a run that she leaves on another machine is kept.
+pub fn Book.take_over(edit self, edit app: App, take best: App) {
+  @follow(edit app)
+  @save(edit app, last_wait)
+  @start_following(best.record(0))
+  app = best
+  app.take_over()
+  @follow(edit app)
+}
+
+// Whether taking over this replay would discard another run's moves. `app` is the open machine.
+pub fn Book.would_discard_a_run(self, app: App, replayed: App) -> Bool {
+  moves = replayed.history.moves
+  if app.id() == replayed.id() and app.is_mid_run() and app.history.moves != moves { return true }
+  run = @find(replayed.id(), :run, replayed.puzzle.stages).record else return false
+  not run.moves.is_empty() and run.moves != moves
 }
 
 // The last save. It marks her place again, since another game may have marked its own.

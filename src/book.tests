@@ -579,3 +579,94 @@ test "if a slow save holds the screen still, c takes the tick that she sees" {
     expect top(screen(game)).ends_with("tick 0 ★★")
   })
 }
+
+test "she takes over a best from the page, and her run on another machine is kept" {
+  with_book(() => {
+    game = start("monday 1")
+    expect breakfast(game, "du{slow}") == "★★ finish 36, New best!"
+    watch(game, "n.b{down}p", until: 34)
+    shown = press(game, "c")
+    expect top(shown) == "Monday's breakfast seed 1 tick 34 ★★" and shown.contains("←↑↓→ walk")
+    expect breakfast(game, "1\r") == "★★ finish 35, New best!"
+    expect rows(press(game, "b"))
+      == ["Monday's seed 1 ★★ finish 35", "Tuesday's seed 1 no best yet unfinished at tick 1"]
+  })
+}
+
+const discard = "Discard this machine's unfinished run?"
+
+test "c asks before it discards a run, the replay waits, and a no lets it go on" {
+  with_book(() => {
+    game = start("monday 1")
+    watch(game, "{win}\rrddbp", until: 8)
+    asked = press(game, "c")
+    expect asked.contains(discard) and top(asked).ends_with("tick 8 ★★★")
+    wait(5s)
+    expect press(game, "c\rd") == asked
+    expect not press(game, "n").contains(discard)
+    wait(160ms * (47 - 8))
+    expect top(screen(game)).ends_with("tick 47 ★★★")
+    wait(2s)
+    expect rows(screen(game)) == ["Monday's seed 1 ★★★ finish 35 unfinished at tick 2"]
+  })
+}
+
+test "a yes discards the run, and she comes back to the one that she took over" {
+  with_book(() => {
+    game = start("monday 1")
+    watch(game, "{win}\rrddbp", until: 8)
+    _ = press(game, "c")
+    wait(5s)
+    shown = press(game, "y")
+    expect top(shown) == "Monday's breakfast seed 1 tick 8 ★★" and shown.contains("1 ●seesaw§")
+    if each(false, true) { game.signal(:kill) } else { quit(game) }
+    again = start("")
+    expect screen(again) == shown
+    expect rows(press(again, "b")) == ["Monday's seed 1 ★★★ finish 35 unfinished at tick 8"]
+  })
+}
+
+test "c asks about any run past tick 0, even one that's jammed, unsaved or not open" {
+  with_book(() => {
+    quit(start("tuesday 5"), "dq")
+    game = start("monday 1")
+    _ = press(game, "{win}\r")
+    if each(false, true) { set_disk_fault(:full) }
+    (keys, asks) = each(("", false), ("h", false), ("d", true), (".".repeat(30), true))
+    expect top(press(game, "r{keys}b{down}\r")).contains("Tuesday")
+    shown = press(game, "bpc")
+    expect shown.contains(discard) == asks
+    expect top(shown).ends_with("Monday's breakfast seed 1 tick 0 ★★") == not asks
+  })
+}
+
+test "taking over a best that had a hint wins no star back" {
+  with_book(() => {
+    expect top(press(start("monday 1"), "h{win}\rrbpc")) == "Monday's breakfast seed 1 tick 0 ★"
+  })
+}
+
+test "on the list, or on a best's last tick, c doesn't even ask" {
+  with_book(() => {
+    game = start("monday 1")
+    listed = press(game, "{win}\rrddb")
+    expect press(game, "c") == listed
+    watch(game, "p", until: 47)
+    last = screen(game)
+    expect press(game, "c") == last
+  })
+}
+
+test "taking over leaves a damaged run alone, and she plays on unsaved" {
+  with_book(() => {
+    quit(start("monday 1"), "{win}q")
+    write_file("{folder}/monday-1.run", "toast")
+    game = start("tuesday 5")
+    watch(game, "bp", until: 8)
+    shown = press(game, "c")
+    expect top(shown) == "Not saved Monday's breakfast seed 1 tick 8 ★★"
+    expect shown.contains("The book can't read the saved run.")
+    quit(game, "qy")
+    expect read_file_bytes("{folder}/monday-1.run") == copy "toast".bytes
+  })
+}

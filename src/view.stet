@@ -189,6 +189,27 @@ fn wants_to_take_over(edit replayed: App) -> Bool {
   replayed.can_take_over()
 }
 
+// The machine that's drawn, which is a best's own while the page replays one.
+fn on_screen(app: App, book: Book) -> read App {
+  if book.page is some(page) and page.replay is some(best) { best } else { app }
+}
+
+fn ask_to_take_over(edit app: App, edit book: Book) {
+  if book.would_discard_a_run(app, on_screen(app, book)) {
+    app.question = :take_over
+  } else {
+    take_over(edit app, edit book)
+  }
+}
+
+fn take_over(edit app: App, edit book: Book) {
+  if book.page.take()?.replay is some(best) {
+    book.take_over(edit app, best)
+  } else {
+    app.take_over()
+  }
+}
+
 fn breakfast(edit app: App, edit book: Book) {
   ui.dialog("served", "Breakfast is served", width: :fixed(58), () => {
     for row in report.fried_egg() { ui.styled_text(row, wraps: false, align: :center) }
@@ -235,6 +256,11 @@ fn draw_page(edit page: Page, is_not_saved: Bool) {
 fn page_keys(edit app: App, edit book: Book) {
   var page = book.page.take() else return
   if edit page.replay is some(best) and best.phase is :replay(tick) {
+    if wants_to_take_over(edit best) {
+      book.page = page
+      return ask_to_take_over(edit app, edit book)
+    }
+
     run_replay(edit best, tick)
     if best.phase is not :replay(_) { page.replay = none }
   } else if ui.is_pressed(:escape) {
@@ -285,6 +311,7 @@ table question_for(leaving: Leaving) -> Str {
   :quit            => "Quit, and give up on this egg?"
   :restart         => "Start this machine again?"
   :another_machine => "Give up on this machine, and try another?"
+  :take_over       => "Discard this machine's unfinished run?"
 }
 
 fn confirm(edit app: App, edit book: Book, leaving: Leaving) {
@@ -305,6 +332,7 @@ fn leave(edit app: App, edit book: Book, leaving: Leaving) {
       if app.is_mid_run() { app.restart() }
       book.turn_to(edit app, app.id().another())
     }
+    :take_over => take_over(edit app, edit book)
   }
 }
 

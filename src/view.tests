@@ -391,3 +391,17 @@ test "the replay's line of keys and the help page name c" {
   var player = Player()
   expect player.press(each("?", "{winning_keys}\r")).contains("c take over")
 }
+
+test "a best waits at the tick that was drawn, even if the next was due as she pressed c" {
+  var player = Player()
+  player.app = App.new(:monday, 1)
+  for move in copy player.app.puzzle.solution { player.app.play(move) }
+  _ = player.press("\r\rrdbp")
+  tick = each(0, 1)
+  player.watch_until(tick)
+  player.session.advance(pause)
+  (first, second) = each(("c", "n"), ("cn", ""))
+  expect player.press(first).contains("tick {tick} ")
+  expect player.press(second).contains("tick {tick} ")
+  expect player.wait(pause).contains("tick {tick + 1} ")
+}
