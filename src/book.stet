@@ -33,11 +33,11 @@ pub const last_wait = 2s
 pub fn Book.new(take folder: Path?) -> Book { Book { shelf: Shelf { folder } } }
 
 // If the file is damaged, `record` can still be one that isn't saved.
-data Found { record: Record?, is_unreadable: Bool }
+data Found { record: Record?, is_unreadable: Bool, is_out_of_reach: Bool = false }
 
 fn Book.find(self, id: MachineId, kind: Kind, stages: [Stage]?) -> Found {
-  var found = (Found { record: @shelf.read(id, kind, stages), is_unreadable: false }) catch _ {
-    Found { record: none, is_unreadable: true }
+  var found = (Found { record: @shelf.read(id, kind, stages), is_unreadable: false }) catch e {
+    Found { record: none, is_unreadable: true, is_out_of_reach: e.is_out_of_reach }
   }
 
   // As on the shelf, a record counts only on the very machine that it was played on.
@@ -186,7 +186,10 @@ pub fn Book.take_over(edit self, edit app: App, take best: App) {
 pub fn Book.would_discard_a_run(self, app: App, replayed: App) -> Bool {
   moves = replayed.history.moves
   if app.id() == replayed.id() and app.is_mid_run() and app.history.moves != moves { return true }
-  run = @find(replayed.id(), :run, replayed.puzzle.stages).record else return false
+
+  // Damage is never overwritten, but a file that can't be opened now may open for a later save.
+  found = @find(replayed.id(), :run, replayed.puzzle.stages)
+  run = found.record else return found.is_out_of_reach
   not run.moves.is_empty() and run.moves != moves
 }
 
@@ -229,7 +232,7 @@ fn Book.enter_win(edit self, edit app: App, win: Record) {
 
   // Another game may have got a better one in first.
   @verdict = match @find(id, :best, win.stages) {
-    Found { record: some(best), is_unreadable: false } => {
+    Found { record: some(best), is_unreadable: false, .. } => {
       if is_new and best == win { :new_best } else { :stands(best.score()) }
     }
     else => :unknown

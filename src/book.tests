@@ -2,8 +2,8 @@
 import sim
 import extra/tui
 import server/scenarios {
-  HostProcess, becomes_true, read_file_bytes, remove_file, set_disk_fault, start_command, wait,
-  write_file,
+  HostProcess, becomes_true, main_host, read_file_bytes, remove_file, set_disk_fault, start_command,
+  wait, write_file,
 }
 import ./main
 
@@ -668,5 +668,40 @@ test "taking over leaves a damaged run alone, and she plays on unsaved" {
     expect shown.contains("The book can't read the saved run.")
     quit(game, "qy")
     expect read_file_bytes("{folder}/monday-1.run") == copy "toast".bytes
+  })
+}
+
+test "c asks if the run's file can't be opened, since it may hold moves" {
+  with_book(() => {
+    quit(start("monday 1"), "{win}\rrddq")
+    game = start("tuesday 5")
+    _ = press(game, "bp")
+    main_host().edit_disk(disk => { disk.denied = ["{folder}/monday-1.run"] })
+    expect press(game, "c").contains(discard)
+  })
+}
+
+test "c asks about a run that another game saved during any replay" {
+  with_book(() => {
+    (first, second) = (start("monday 1"), start("monday 1"))
+    _ = press(first, each("{".".repeat(30)}p", win, "{win}\rbp"))
+    quit(second, "ddq")
+    expect press(first, "c").contains(discard)
+    (answer, kept) = each(("n", "tick 2 ★★★"), ("y", "tick 0 ★★"))
+    quit(first, "{answer}q")
+    expect saved("monday 1") == kept
+  })
+}
+
+test "whatever fails as she presses c, no run is discarded without her yes" {
+  with_book(() => {
+    quit(start("monday 1"), "{win}\rrddq")
+    simulate(() => {
+      game = start_command("tuesday 5", has_terminal: true)
+      game.type_text("bpc\x03")
+      _ = game.wait_for_exit(1m)
+    })
+
+    expect saved("monday 1") == "tick 2 ★★★"
   })
 }

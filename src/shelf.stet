@@ -9,8 +9,8 @@ import ./week { MachineId }
 // when the machine was played.
 pub type Kind = best | run
 
-// A file is there, but it's damaged or can't be opened.
-pub data Unreadable {}
+// A file is there, but it's damaged, or else it's out of reach and may be sound.
+pub data Unreadable { is_out_of_reach: Bool = false }
 
 // It has no folder if she has no home. Then it's empty, and every save fails.
 pub data Shelf { folder: Path? }
@@ -79,7 +79,7 @@ pub fn Shelf.offer(self, id: MachineId, kind: Kind, record: Record, wait: Durati
 pub fn Shelf.machines(self) -> Set<MachineId> {
   names = io.list_names(@folder else return Set()) catch e {
     if is_absent(e) { return Set() }
-    fail Unreadable {}
+    fail Unreadable { is_out_of_reach: true }
   }
 
   Set.of(names.filter_map(name => MachineId.from_name(name.cut('.').0)))
@@ -108,7 +108,7 @@ fn Shelf.contents(self, name: Str) -> List<u8>? {
   folder = try @folder
   io.read("{folder}/{name}") catch e {
     if is_absent(e) { return none }
-    fail Unreadable {}
+    fail Unreadable { is_out_of_reach: true }
   }
 }
 

@@ -70,9 +70,9 @@ test "what's damaged is neither read nor overwritten" {
   )
   path = "state/book/monday-1.{kind.name}"
   Fs.files[path] = contents
-  expect kept(kind) fails Unreadable {}
+  expect kept(kind) fails Unreadable { is_out_of_reach: false }
   record = if kind is :best { won(:clean, 4) } else { run_at("g", 0s) }
-  expect offer(kind, record) fails Unreadable {}
+  expect offer(kind, record) fails Unreadable { is_out_of_reach: false }
   expect Fs.files[path] == contents
 }
 

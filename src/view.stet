@@ -81,7 +81,11 @@ fn respond(edit app: App, edit book: Book) {
     :playing => playing_keys(edit app, edit book)
     :cracked => if ui.after("cracked", pause) or ui.is_pressed(:enter) { app.start_replay() }
     :replay(tick) => {
-      if wants_to_take_over(edit app) { app.take_over() } else { run_replay(edit app, tick) }
+      if wants_to_take_over(edit app) {
+        ask_to_take_over(edit app, edit book)
+      } else {
+        run_replay(edit app, tick)
+      }
     }
     :served => breakfast(edit app, edit book)
   }
