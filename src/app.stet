@@ -46,7 +46,7 @@ pub type App {
   }
 
   // Looking, hints and the replay take no time, and nor will anything else that isn't listed here.
-  claim every method except [play, stand_back, rewind, restart, rewind_to] {
+  claim every method except [play, stand_back, rewind, take_over, restart, rewind_to] {
     @history == old @history and @puzzle == old @puzzle
   }
 
@@ -58,8 +58,8 @@ pub type App {
       and (@history.tick() >= (old @history).tick() or @slate.stars <= 2)
   }
 
-  // Nothing but a hint or a rewind costs a star.
-  claim every method except [ask_for_hint, rewind, restart] { @slate == old @slate }
+  // Nothing but a hint, a rewind or taking over costs a star.
+  claim every method except [ask_for_hint, rewind, take_over, restart] { @slate == old @slate }
 
 pub fn App.new(day: Day, seed: Seed) -> App { App.of(day, seed, week.make_puzzle(day, seed)) }
 
@@ -208,7 +208,15 @@ pub fn App.advance_replay(edit self) {
 
 // A timer that's due goes before a key that's waiting, and the screen is drawn only after both. So
 // a step that the replay took in this very frame is one that she hasn't seen.
+pub spec fn App.drawn_tick(self, now: Duration) -> Int {
+  if @stepped_at == now { max(@shown_tick() - 1, 0) } else { @shown_tick() }
+}
+
 pub fn App.undo_unseen_step(edit self, now: Duration) {
+  claim if old @phase is :replay(_) {
+    @phase is :replay(tick) and tick == (old self).drawn_tick(now)
+  }
+
   if @phase is :replay(tick) and tick > 0 and @stepped_at == now { @phase = :replay(tick - 1) }
   @stepped_at = none
 }
@@ -230,8 +238,27 @@ pub fn App.rewind(edit self) {
 // On a replay's last tick the machine has stopped, so there's nothing to play on from.
 pub fn App.can_take_over(self) -> Bool { @phase is :replay(tick) and tick < @history.tick() }
 
+// She's playing the replayed machine from this tick, with the same run up to there and no later
+// move, at the price of a rewind.
+pub spec fn is_taken_over(app: App, replayed: App, tick: Int) -> Bool {
+  app.phase is :playing
+    and app.history.now.reaction.status is :running
+    and app.id() == replayed.id()
+    and app.puzzle == replayed.puzzle
+    and app.history.tick() == tick
+    and history.continues(replayed.history, app.history)
+    and app.slate.stars == min(replayed.slate.stars, 2)
+}
+
 // Stops the replay, for her to play on from the tick that it shows.
 pub fn App.take_over(edit self) {
+  claim @game() == (old self).game()
+  claim if old @phase is :replay(tick) and tick < (old @history).tick() {
+    is_taken_over(self, old self, tick)
+  } else {
+    identical(self, old self)
+  }
+
   if not @can_take_over() { return }
   @rewind_to(@shown_tick())
   if @slate is :clean { @slate = :rewound }

@@ -1,5 +1,5 @@
 // The breakfast book, as one game sees it: what's on the shelf, and what it still has to save.
-import ./app { App, resumed }
+import ./app { App, is_taken_over, resumed }
 import ./machine { Stage }
 import ./page { Page, Row }
 import ./record { Record }
@@ -56,7 +56,7 @@ table title(kind: Kind) -> Str {
 }
 
 // Saving can leave her a notice, and changes nothing else.
-spec fn is_untouched(app: App, before: App) -> Bool {
+pub spec fn is_untouched(app: App, before: App) -> Bool {
   app.history == before.history
     and app.puzzle == before.puzzle
     and app.slate == before.slate
@@ -174,6 +174,8 @@ pub fn Book.turn_to(edit self, edit app: App, id: MachineId) {
 // Opens the machine of a best that's being replayed, for her to play on from there. That takes the
 // place of its unfinished run, while a run that she leaves on another machine is kept.
 pub fn Book.take_over(edit self, edit app: App, take best: App) {
+  claim if (old best).can_take_over() { is_taken_over(app, old best, (old best).shown_tick()) }
+
   @follow(edit app)
   @save(edit app, last_wait)
   @start_following(best.record(0))
@@ -184,6 +186,20 @@ pub fn Book.take_over(edit self, edit app: App, take best: App) {
 
 // Whether taking over this replay would discard another run's moves. `app` is the open machine.
 pub fn Book.would_discard_a_run(self, app: App, replayed: App) -> Bool {
+  // If not, then any unfinished moves on that machine, open or in the book, are the replay's own.
+  claim if not result
+      and app.id() == replayed.id()
+      and app.history.now.reaction.status is not :cracked {
+    app.history.tick() == 0 or app.history.moves == replayed.history.moves
+  }
+
+  claim if not result {
+    last Book.find(id: replayed.id(), kind: :run) returned found and match found.record {
+      some(run) => run.moves.size == 0 or run.moves == replayed.history.moves
+      none => not found.is_out_of_reach
+    }
+  }
+
   moves = replayed.history.moves
   if app.id() == replayed.id() and app.is_mid_run() and app.history.moves != moves { return true }
 

@@ -1,8 +1,8 @@
 // What the screen shows, and what each key does.
 import extra/term_ui as ui
 import extra/tui { Key, Run, Style }
-import ./app { App, Leaving }
-import ./book { Book, Verdict, brief_wait, last_wait }
+import ./app { App, Leaving, is_taken_over }
+import ./book { Book, Verdict, brief_wait, is_untouched, last_wait }
 import ./controls
 import ./forecast { Forecast }
 import ./help
@@ -28,12 +28,16 @@ const save_period = 500ms
 // This runs again after every key or timer, so it changes the run only inside a handler. The book
 // then follows each change once.
 pub fn show(edit app: App, edit book: Book) {
-  // While a run is replayed, no key or timer changes it, or moves the replay on by more than a
-  // tick. The only question that it can open is whether to quit.
+  // While a run is replayed, no timer and no key but c changes it, or moves the replay on by more
+  // than a tick. The only question that they can open is whether to quit.
   claim if old app.phase is :replay(tick) and old app.question is none | some(:quit) {
-    app.history == old app.history
-      and app.question is none | some(:quit)
-      and if app.phase is :replay(shown) { shown == tick or shown == tick + 1 } else { true }
+    is_still_watching(app, old app, tick) or is_typed('c') returned true
+  }
+
+  // She takes over without a yes only if the book says that no other run would be discarded.
+  claim before App.take_over(_) {
+    (old app.question is some(:take_over) and is_typed('y') returned true)
+      or last Book.would_discard_a_run returned false
   }
 
   // The machine never runs by the clock. It takes a key to change the run at all.
@@ -44,11 +48,11 @@ pub fn show(edit app: App, edit book: Book) {
     old app.question is some(:quit) or last Book.would_lose_a_run returned false
   }
 
-  // Nothing on the book's page moves her machine on, though Enter can put another in its place.
+  // Nothing on the book's page moves her machine on, though Enter or c can open another run.
   claim if old book.page is not none
       and old app.question is none | some(:quit)
       and old app.phase is :playing | :served {
-    app.history == old app.history or Book.turn_to called
+    app.history == old app.history or Book.turn_to called or Book.take_over called
   }
 
   if edit book.page is some(page) {
@@ -57,11 +61,31 @@ pub fn show(edit app: App, edit book: Book) {
     draw(app, book.is_failing)
   }
 
-  respond(edit app, edit book)
+  respond(edit app, edit book, ui.elapsed())
   keep_saving(edit app, edit book)
 }
 
+spec fn is_still_watching(app: App, before: App, tick: Int) -> Bool {
+  app.history == before.history
+    and app.question is none | some(:quit)
+    and if app.phase is :replay(shown) { shown == tick or shown == tick + 1 } else { true }
+}
+
+// Whether a replay is on the screen, with no question open but one that it can ask.
+spec fn is_replaying(app: App, book: Book) -> Bool {
+  replayed = on_screen(app, book)
+  replayed.phase is :replay(_)
+    and (book.page is none or app.phase is :playing | :served)
+    and match app.question {
+      none | some(:quit) => true
+      some(:take_over) => replayed.can_take_over() and replayed.stepped_at is none
+      else => false
+    }
+}
+
 fn keep_saving(edit app: App, edit book: Book) {
+  claim is_untouched(app, old app)
+
   book.follow(edit app)
   if book.has_unsaved() and ui.every("save", save_period) { book.save(edit app, brief_wait) }
 
@@ -72,19 +96,35 @@ fn keep_saving(edit app: App, edit book: Book) {
   })
 }
 
-fn respond(edit app: App, edit book: Book) {
+fn respond(edit app: App, edit book: Book, now: Duration) {
+  // If her run changes during any replay, then she has taken over just what was drawn.
+  claim if old is_replaying(app, book) and app.history != old app.history {
+    is_taken_over(app, old on_screen(app, book), old on_screen(app, book).drawn_tick(now))
+  }
+
+  // The claims of `show` rest on these two.
+  claim if old app.phase is :replay(tick) and old app.question is none | some(:quit) {
+    is_still_watching(app, old app, tick) or is_typed('c') returned true
+  }
+
+  claim if old book.page is not none
+      and old app.question is none | some(:quit)
+      and old app.phase is :playing | :served {
+    app.history == old app.history or Book.turn_to called or Book.take_over called
+  }
+
   if app.is_reading_help { return show_help(edit app, edit book) }
   if app.question is some(leaving) { return confirm(edit app, edit book, leaving) }
   if is_typed('q') { quit(edit app, edit book) }
   match app.phase {
-    :playing | :served if book.page is not none => page_keys(edit app, edit book)
+    :playing | :served if book.page is not none => page_keys(edit app, edit book, now)
     :playing => playing_keys(edit app, edit book)
     :cracked => if ui.after("cracked", pause) or ui.is_pressed(:enter) { app.start_replay() }
     :replay(tick) => {
-      if wants_to_take_over(edit app) {
+      if wants_to_take_over(edit app, now) {
         ask_to_take_over(edit app, edit book)
       } else {
-        run_replay(edit app, tick)
+        run_replay(edit app, tick, now)
       }
     }
     :served => breakfast(edit app, edit book)
@@ -171,7 +211,12 @@ fn key_help(app: App) -> List<(Str, Str)> {
   }
 }
 
-fn run_replay(edit app: App, tick: Size) {
+fn run_replay(edit app: App, tick: Size, now: Duration) {
+  claim app.history == old app.history and app.question == old app.question
+  claim if old app.phase is :replay(from) and app.phase is :replay(to) {
+    to == from or to == from + 1
+  }
+
   is_at_an_end = tick == 0 or tick == app.history.tick()
   is_due = if is_at_an_end {
     ui.after("hold {tick}", pause)
@@ -181,15 +226,17 @@ fn run_replay(edit app: App, tick: Size) {
 
   if is_due {
     app.advance_replay()
-    app.stepped_at = ui.elapsed()
+    app.stepped_at = now
   }
 
   if ui.is_pressed(:enter) or ui.is_pressed(:escape) { app.end_replay() }
 }
 
-fn wants_to_take_over(edit replayed: App) -> Bool {
+fn wants_to_take_over(edit replayed: App, now: Duration) -> Bool {
+  claim is_typed('c') returned true or (not result and identical(replayed, old replayed))
+
   if not is_typed('c') { return false }
-  replayed.undo_unseen_step(ui.elapsed())
+  replayed.undo_unseen_step(now)
   replayed.can_take_over()
 }
 
@@ -199,6 +246,10 @@ fn on_screen(app: App, book: Book) -> read App {
 }
 
 fn ask_to_take_over(edit app: App, edit book: Book) {
+  claim if old on_screen(app, book).can_take_over() and app.history != old app.history {
+    is_taken_over(app, old on_screen(app, book), old on_screen(app, book).shown_tick())
+  }
+
   if book.would_discard_a_run(app, on_screen(app, book)) {
     app.question = :take_over
   } else {
@@ -207,6 +258,10 @@ fn ask_to_take_over(edit app: App, edit book: Book) {
 }
 
 fn take_over(edit app: App, edit book: Book) {
+  claim if old on_screen(app, book).can_take_over() {
+    is_taken_over(app, old on_screen(app, book), old on_screen(app, book).shown_tick())
+  }
+
   if book.page.take()?.replay is some(best) {
     book.take_over(edit app, best)
   } else {
@@ -257,15 +312,23 @@ fn draw_page(edit page: Page, is_not_saved: Bool) {
   line(hud.keys([("↑↓", "choose"), ("Enter", "open"), ("p", "replay its best"), ("Esc", "close")]))
 }
 
-fn page_keys(edit app: App, edit book: Book) {
+fn page_keys(edit app: App, edit book: Book, now: Duration) {
+  claim if old book.page?.replay is some(best)
+      and best.phase is :replay(_)
+      and app.history != old app.history {
+    is_taken_over(app, best, best.drawn_tick(now))
+  }
+
+  claim app.history == old app.history or Book.turn_to called or Book.take_over called
+
   var page = book.page.take() else return
   if edit page.replay is some(best) and best.phase is :replay(tick) {
-    if wants_to_take_over(edit best) {
+    if wants_to_take_over(edit best, now) {
       book.page = page
       return ask_to_take_over(edit app, edit book)
     }
 
-    run_replay(edit best, tick)
+    run_replay(edit best, tick, now)
     if best.phase is not :replay(_) { page.replay = none }
   } else if ui.is_pressed(:escape) {
     return
