@@ -1,6 +1,6 @@
 // Plays the largest machine in the built program, PROGRAM, on a terminal of its own. It knows only
 // what's on the screen, and follows the hints from the marble to the egg. It quits just before
-// the end, and comes back to a book of 1,000 machines.
+// the end, and comes back to a book of 1,000 machines. At last it takes over its own best.
 import exec
 import io
 import net
@@ -103,5 +103,13 @@ fn main() {
   run_game(is_chosen: false, (terminal, edit pane) => {
     _ = press(terminal, edit pane, "", "Monday's breakfast   seed 4   tick 0")
     _ = press(terminal, edit pane, "b", "★ finish {tick}")
+  })
+
+  run_game(is_chosen: true, (terminal, edit pane) => {
+    _ = press(terminal, edit pane, "", "seed 3   tick 0")
+    _ = press(terminal, edit pane, ".bp", "seed 3   tick 3")
+    asked = press(terminal, edit pane, "c", "Discard this machine's unfinished run?")
+    taken = press(terminal, edit pane, "y", "←↑↓→ walk")
+    if taken.lines()[0] != asked.lines()[0] { panic("she isn't where the replay stopped") }
   })
 }
