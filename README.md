@@ -44,6 +44,7 @@ The marble is already rolling. You are the inventor, `Ö`, and each move you mak
 - You carry two parts. Some lie on the floor, and the rest have to be scavenged from stages that have fired. Those that you need turn green. Fuses and candles burn once.
 - To buy time, hang a slow detour on a hook: honey, a tortoise, a teabag or a candle.
 - When the egg cracks, the run is replayed from the marble on, and the next day's machine is larger.
+- During any replay, `c` takes over: you play on from the tick on the screen, and the later moves are gone. That counts as a rewind. On the last tick, where the machine has stopped, `c` does nothing.
 
 The line under the title is the whole chain: `×` is a gap, `∪` a hook, `+` a part that you need and `0` the egg.
 
@@ -58,6 +59,7 @@ The line under the title is the whole chain: `×` is a gap, `∪` a hook, `+` a 
 | `[` `]` | Look at other floors |
 | `u` `h` | Rewind a tick, or get a hint |
 | `r` `n` `p` | Start again, get a new machine, or replay a run that has ended |
+| `c` | Take over from a replay |
 | `b` | Open the book |
 | `?` `q` | Help, or quit |
 
@@ -68,6 +70,7 @@ The book keeps each machine's unfinished run and its best. It saves by itself: q
 - **Bests.** A run's finish is the tick on which you last fitted a part. The best has the most stars, and then the earliest finish. A tie keeps the older one.
 - **Discarding.** In mid-run `r` and `n` ask, and a yes discards the run, but never a best.
 - **The page.** `b` lists your machines, most recently played first. Up and down choose one, Enter opens it and keeps the run that you leave, `p` replays its best, and Esc closes the page.
+- **Taking over a best.** `c` closes the page and opens the best's machine, and keeps a run that you leave on another. If its own machine has an unfinished run past tick 0, the replay waits while `c` asks, and a yes discards that run.
 - **Two games** can be open at once. On the same machine, the run that was played last is kept.
 - **Trouble.** If a save fails, the top line says "Not saved", and `q` asks before it drops a run, until a later try works. The game says what it can't read, and leaves it as it is. To save there again, move the damaged file away.
 
@@ -90,13 +93,17 @@ The book is the folder ahead-of-the-egg, under `$XDG_STATE_HOME` or else `~/.loc
 - Only a key changes the run, and never a timer. Looking at other floors, asking for a hint and replaying take no time. That a key makes one move, and which, is only tested.
 - Only a run that has ended is replayed, and breakfast is served only if the egg cracked. That a cracked egg starts the replay is only tested.
 - `q` tries to save first, and doesn't quit without asking while the book holds a run with moves that it has still to save. That the book notices each move and each failed save, what the answers do, and that `r` and `n` ask, are only tested.
-- The replay starts at the marble, and each step of it goes to the very next tick of the record, until the last. No key or timer changes the run meanwhile, or jumps over a tick. That the timer keeps the replay going, and that nothing but the player cuts it short, are only tested.
+- The replay starts at the marble, and each step of it goes to the very next tick of the record, until the last. No timer, and no key but `c`, changes the run meanwhile or jumps over a tick. That the timer keeps the replay going, and that nothing but the player cuts it short, are only tested.
+
+**For taking over:**
+- If her run changes during a replay, she's playing the replayed machine, which is running, at the replay's tick. Her run up to there is the one that was replayed, and she has its stars, but two at most. If the replay stepped in the same frame as her key, she gets the tick before. That this is the tick on the terminal, and that `c` and a yes do take over, are only tested. A `c` that arrives while a step is being drawn counts for that step.
+- Without a `y` to the question, she takes over only if the book says that no other run would be discarded. It says so only if neither her open run nor the one that it finds for that machine has other unfinished moves. That it's asked about the right machine, finding that run, saving the new one, keeping one on another machine, and that the replay waits for her answer, are only tested. It can't see moves that a second game has yet to save.
 
 **For the book:**
 - A record reads back from its bytes unchanged, and gives the very run that went in, tick for tick, with its stars. It's never played on another machine, or past a move that the rules refuse. Which record is found for a machine, and when one is saved, are only tested.
-- A hint leaves one star and a rewind at most two, nothing else costs one, and only starting afresh wins one back. A record has the stars of its run, and its finish is its last fit.
+- A hint leaves one star, a rewind or taking over leaves at most two, nothing else costs one, and only starting afresh wins one back. A record has the stars of its run, and its finish is its last fit.
 - When a file's new contents are chosen, a best gives way just to one with more stars, or as many and an earlier finish. Nothing takes the place of a record that can't be decoded, a run that the rules refuse or a best that doesn't crack its egg. That the checksum catches other damage, and that what's chosen reaches the disk whole, through crashes and with two games at once, are only tested.
-- Saving never changes the run or its stars, and a machine opens at just the tick of the record that was found. On the book's page nothing changes the run, short of opening a machine.
+- Saving never changes the run or its stars, and a machine opens at just the tick of the record that was found. On the book's page nothing changes the run, short of opening a machine or taking over its best.
 
 **Checked as each machine is made:** the whole machine runs from its marble to its egg, the one that you play is that one less some parts, and a list of allowed moves repairs it in time. It's proved that no puzzle can skip this check, and that any which passes it has all three. A machine that failed it would stop the game with a panic. That the builder and the planner never propose one is only tested.
 
@@ -120,4 +127,4 @@ Most of the proofs are about calls that return, so they don't rule out a panic. 
 | app, controls, view, main | The interface's state and its keys |
 | scene, sprites, hud, words, help, report, page, palette | What's drawn. The parts' pictures are in sprites.txt |
 
-test/run.stet plays Sunday's machine through in the built program, quitting on the way, with 1,000 machines in the book.
+test/run.stet plays Sunday's machine through in the built program, quitting on the way, with 1,000 machines in the book, and then takes over its best.
