@@ -77,6 +77,8 @@ The book keeps each machine's unfinished run and its best. It saves by itself: q
 The book is the folder ahead-of-the-egg, under `$XDG_STATE_HOME` or else `~/.local/state`. Monday's seed 1 is in monday-1.run and monday-1.best, each a checksum and a line of JSON, and the file named place says where you come back to.
 
 ## What's proved
+"She" is the inventor, whom you play.
+
 **For every machine and every move:**
 - She can make just the moves that the rules allow, and each has just the effect that they give. src/rules.stet writes them out.
 - The next part fires exactly when its neighbor has finished and delivers the motion that it accepts. An empty hook passes motion on, and a gap stops it. What each part accepts and delivers, and how long it takes, is read from the table in src/parts.stet.
@@ -89,23 +91,25 @@ The book is the folder ahead-of-the-egg, under `$XDG_STATE_HOME` or else `~/.loc
 - While she walks or waits, each countdown goes down by one a tick, and the reaction arrives on the move that she makes when it says 1, unless it has stopped short. Which stages are marked as faults, and which parts they ask for, are only tested.
 
 **For every run, however long:**
-- Its record begins at the marble of the machine that was checked, and each tick in it is what one allowed move made of the tick before. Rewinding restores the previous tick exactly.
+- It begins at its machine's marble, and each tick is what one allowed move made of the tick before. Rewinding restores the previous tick exactly.
 - Only a key changes the run, and never a timer. Looking at other floors, asking for a hint and replaying take no time. That a key makes one move, and which, is only tested.
 - Only a run that has ended is replayed, and breakfast is served only if the egg cracked. That a cracked egg starts the replay is only tested.
 - `q` tries to save first, and doesn't quit without asking while the book holds a run with moves that it has still to save. That the book notices each move and each failed save, what the answers do, and that `r` and `n` ask, are only tested.
-- The replay starts at the marble, and each step of it goes to the very next tick of the record, until the last. No timer, and no key but `c`, changes the run meanwhile or jumps over a tick. That the timer keeps the replay going, and that nothing but the player cuts it short, are only tested.
+- The replay of a jam or an egg starts at the marble, and goes a tick at a time. Unless she presses `c`, nothing changes the run meanwhile or jumps over a tick. That the replay keeps going until it ends or she stops it, and that the book's page replays a best in the same way, are only tested.
 
 **For taking over:**
-- If her run changes during a replay, she's playing the replayed machine, which is running, at the replay's tick. Her run up to there is the one that was replayed, and she has its stars, but two at most. If the replay stepped in the same frame as her key, she gets the tick before. That this is the tick on the terminal, and that `c` and a yes do take over, are only tested. A `c` that arrives while a step is being drawn counts for that step.
-- Without a `y` to the question, she takes over only if the book says that no other run would be discarded. It says so only if neither her open run nor the one that it finds for that machine has other unfinished moves. That it's asked about the right machine, finding that run, saving the new one, keeping one on another machine, and that the replay waits for her answer, are only tested. It can't see moves that a second game has yet to save.
+- She plays on from the replay's tick, on the same machine, which is still running. Her run up to there is the one that was replayed, and she has its stars, but two at most.
+- That this is the tick on the screen, and that `c` or a yes does take over, are only tested. A `c` that arrives while the next tick is being drawn takes that tick.
+- Unless she has answered `y`, she takes over only after a check finds no other unfinished moves, in her open run or in the book. That it looks at the right machine and finds its saved run is only tested. It can't see moves that a second game has yet to save, so those can be lost unasked.
+- Saving the new run, keeping one on another machine, and that the replay waits for her answer, are only tested.
 
 **For the book:**
-- A record reads back from its bytes unchanged, and gives the very run that went in, tick for tick, with its stars. It's never played on another machine, or past a move that the rules refuse. Which record is found for a machine, and when one is saved, are only tested.
-- A hint leaves one star, a rewind or taking over leaves at most two, nothing else costs one, and only starting afresh wins one back. A record has the stars of its run, and its finish is its last fit.
-- When a file's new contents are chosen, a best gives way just to one with more stars, or as many and an earlier finish. Nothing takes the place of a record that can't be decoded, a run that the rules refuse or a best that doesn't crack its egg. That the checksum catches other damage, and that what's chosen reaches the disk whole, through crashes and with two games at once, are only tested.
+- A record, which is a run or a best as it's saved, gives back the very run that went in, tick for tick, with its stars. It's never played on another machine, or past a move that the rules refuse. Which record is found for a machine, and when one is saved, are only tested.
+- Within a run, a hint leaves one star, a rewind or taking over leaves at most two, nothing else costs one, and only starting afresh wins one back. Taking over a best replaces her run, stars and all, so it can turn ★ into ★★. A record has the stars of its run, and its finish is its last fit.
+- When the book chooses what to save, a best gives way only to one with more stars, or as many and an earlier finish. Nothing takes the place of a record that can't be decoded, a run that the rules refuse or a best that doesn't crack its egg. That the checksum catches other damage, and that what's chosen reaches the disk whole, through crashes and with two games at once, are only tested.
 - Saving never changes the run or its stars, and a machine opens at just the tick of the record that was found. On the book's page nothing changes the run, short of opening a machine or taking over its best.
 
-**Checked as each machine is made:** the whole machine runs from its marble to its egg, the one that you play is that one less some parts, and a list of allowed moves repairs it in time. It's proved that no puzzle can skip this check, and that any which passes it has all three. A machine that failed it would stop the game with a panic. That the builder and the planner never propose one is only tested.
+**Checked as each machine is made:** the whole machine runs from its marble to its egg, the one that you play is that one less some parts, and a list of allowed moves repairs it in time. It's proved that no puzzle can skip this check, and that any which passes it has all three. A machine that failed it would cause a panic, and never be played. That the builder and the planner never propose one is only tested.
 
 **Only tested,** besides what's named above:
 - That the search for a machine ends (Sunday's took about half a second at worst, over 3,000 seeds), that a seed keeps its machine, and that a missing fuse lies on the floor.
