@@ -28,3 +28,34 @@ I saw each of these. They're named gaps, or follow from the rules, but could hur
 - Four signals, Ctrl-C and a closed terminal just after a move. Files cut short or linked, the book's folder linked, removed or replaced in mid-run, and an empty, odd or missing `$XDG_STATE_HOME`.
 - Bad arguments, the largest seed, a list that scrolls, and resizing during a replay.
 - About 25,000 hints after random mistakes, on 150 seeds of each day. None panicked or ran off the line, and the slowest took 33 ms. A fresh plan from each of those places cracked the egg, as did every machine that was called sound.
+
+## 2027-01-06, second review, at 4024c6b
+This one looked where the first didn't: at what's drawn and advised during play, a full disk, and the terminal's keys. It found three bugs, all in what she's told. None breaks a rule of play or loses a run. WIN is as above, and each case starts with an empty book, on a screen of 80 by 24.
+
+### Bugs
+1. **A wrong part just before a gap passes as a repair, and she's sent for a part that the machine doesn't have.**
+   - Input: on `monday 103`, type `dsdg1`, which fits the skittle in the ramp's gap. Then type `awts` and Space, which brings a seesaw to the seesaw's gap next door.
+   - Right: the skittle is red, and "Needs" asks for the ramp. NOTES.md says, "A wrong part is marked red in its own stage". It excuses neighbors that work together, but here only a mug could follow the skittle, and this machine has none, in a stage or on the floor.
+   - Seen: the skittle is drawn as sound, its `×` goes, and Space won't take it back. "Needs" asks for `■?§`. With the right seesaw in hand, she's told "Nothing that she holds belongs here." The skittle is blamed only once she forces the seesaw in with `1`. A search of the first 11 moves on Monday to Wednesday, seeds 0 to 150, found about 20 more places like it.
+2. **Once a wrong part has fired, "Needs" can ask for a part that doesn't exist.**
+   - Input: on `tuesday 387`, type `....dssddgddwd1a`, which hangs the trapdoor on a hook just as the reaction arrives.
+   - Right: it asks for a rewind, as it does when the next stage came with the machine. No part in the game turns a roll into heat, so the run can't be saved.
+   - Seen: "Needs  ●?▲ in 1", and "This gap needs a part that takes a marble and gives heat."
+3. **The book's page says "no best yet" under a machine that has one.** This is minor.
+   - Input: on `monday 1`, type WIN, Enter twice, `n.bp`, and Down.
+   - Right: the message about Tuesday goes when she chooses Monday.
+   - Seen: "That machine has no best yet." stays, with Monday's "★★★ finish 35" chosen.
+
+### For the owner to decide
+- **A replay often doesn't show her.** It follows the reaction, and has no key to look elsewhere. In a win on `sunday 3`, she was out of the picture for 55 of its 238 frames, and only marked in the line under the title. That makes it hard to see where she wasted time, or when to press `c`.
+- **Quitting can turn a winning hint into "no way".** On `friday 276`, `.hgdgdd1gd2gdd1sgaa2aaasa1h` says "go →↑↑, then take the seesaw", and the hints go on to the egg. Quit there and come back, and `h` says "rewind 3 ticks with u. I see no way from here." NOTES.md does say that advice isn't kept.
+- **`h` costs two stars when there's nothing left to hint at.** WIN and `h` says "there's nothing left to repair", and turns ★★★ into ★ for that run, even if she rewinds or takes it over. `h` is next to `g`, and never asks.
+- **`q` can ask when only a best is unsaved.** Type WIN, write `x` to monday-1.best, press Enter twice, type `rdd`, wait a second, and press `q`. It asks "Quit, and give up on this egg?", though both moves are saved. The ticket says that it doesn't ask then. NOTES.md says so too, but also that it asks in mid-run whenever the screen says "Not saved".
+- **A best that was won while the clock was ahead stays at the top of the list.** I dated Monday's records a year ahead, and played Monday and then Tuesday. Monday was still first.
+
+### Tried, with nothing wrong
+- About 34,000 screens of the built program, on 140 machines, with random mistakes, jams and rewinds, against a separate model of the rules: each stage's name and marks, the parts on the floor, the countdowns in the picture, ladders, her place and hands, and "Every link is sound". So too the report and the finish at all 140 breakfasts.
+- 3,500 machines, 700 of them with seeds near the largest. All were made, no two were alike, and each missing fuse lay on the floor. Following the hints from the marble mended every one, whichever hand she used when both held the same part.
+- Writes that fail part way, as on a full disk, through a win and a change of machine. The old run stayed whole, and all was saved once there was room. Eight kills during fast typing lost 0.4 seconds at most.
+- Ctrl-Z and `fg` in play and in a replay, pasted and non-ASCII text, control keys, the other code for an arrow, `NO_COLOR`, and small and wide screens.
+- A book of 5,000 Sunday runs and bests, whose page opened in 0.3 seconds.
