@@ -2,6 +2,7 @@
 import system { FakeDisk }
 import ./game { Game, Move }
 import ./samples { missing_skittle, needs_detour, puzzle_of }
+import ./week { Day, Seed }
 
 with Fs, Disk, FileInfo, FileControl = FakeDisk.new()
 
@@ -404,4 +405,40 @@ test "a best waits at the tick that was drawn, even if the next was due as she p
   expect player.press(first).contains("tick {tick} ")
   expect player.press(second).contains("tick {tick} ")
   expect player.wait(pause).contains("tick {tick + 1} ")
+}
+
+fn Player.on(day: Day, seed: Seed) -> Player { Player { ..Player(), app: App.new(day, seed) } }
+
+// What follows "Needs", without the floors that the faults are on.
+fn needs(screen: Str) -> Text {
+  listed = screen.cut_text("Needs").1 else panic("it doesn't say what's needed")
+  listed.cut('\n').0
+    .words()
+    .filter(word => not word.starts_with("↑") and not word.starts_with("↓"))
+    .join(" ")
+}
+
+test "a part is wrong if the machine has nothing that could follow it" {
+  var player = Player.on(:monday, 103)
+  screen = player.press("dsdg1")
+  expect needs(screen) == "●ramp● in 19 ●seesaw§ in 21 ●skittle■ in 29"
+  expect screen.contains("Space: take the skittle") and screen.contains("but should give a marble")
+  expect needs(player.press("awts ")) == "●ramp● in 14 ●skittle■ in 24"
+  expect player.screen().contains("tick 10 ")
+}
+
+test "a part is wrong if all that could follow it fires too late" {
+  var player = Player.on(:monday, 191)
+  screen = player.press("ddgaasd1")
+  expect needs(screen) == "●seesaw§ in 3 ●skittle■ in 20 ■spoon● in 22"
+  expect screen.contains("Space: take the seesaw")
+}
+
+test "a part is sound if one that could follow it has fired, or will in time" {
+  var player = Player.on(:monday, 212)
+  expect needs(player.press("sdddgaasa1")).contains("§?§ in 22")
+  expect not player.screen().contains("Space: take")
+  expect needs(player.press("dwawdddtaaasds ")) == "§trapdoor● in 9"
+  player = Player.on(:monday, 244)
+  expect needs(player.press("dgdssa1")) == "●skittle■ in 8 ■?▲ in 31"
 }
