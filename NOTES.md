@@ -30,6 +30,7 @@
 - The "Needs" line and the green parts cover the next three faults.
 - A wrong part is marked red in its own stage, with that stage's countdown. "Needs" then asks for what the gap should hold, or for a bare hook. If the wrong part has already fired, and has left a stage that came with the machine without its motion, it asks for a rewind.
 - Neighboring gaps and hooks may be filled with any parts that work together, even if they aren't the ones that were removed. Space leaves such a repair alone.
+- A part that she has fitted elsewhere is to be had for a gap, even from a sound repair or a hook. The one that changes the gap's motion isn't, even with an empty hook between them. A part that's due to fire counts as if every fault before it had been put right.
 - Each spot of floor holds one part.
 - She can't put a part down at a stage that's open, since the same key fits it there. No solution or hint asks her to.
 - The marble and the egg can't be taken.

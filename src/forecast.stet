@@ -79,7 +79,7 @@ pub fn Forecast.new(game: Game) -> Forecast {
       hook_ticks
     }
 
-    if stage.part is some(part) and does_its_job(game.stages, at, part, motion) {
+    if stage.part is some(part) and does_its_job(game, at, part, motion) {
       motion = part.delivers
     } else if not stage.is_empty_hook() {
       faults.push(Fault { at, mount: stage.mount, receives: motion })
@@ -92,21 +92,41 @@ pub fn Forecast.new(game: Game) -> Forecast {
 }
 
 // A part may deliver another motion than its stage was built to, if those after it make that good.
-fn does_its_job(stages: [Stage], at: Size, part: Part, motion: Motion) -> Bool {
+fn does_its_job(game: Game, at: Size, part: Part, motion: Motion) -> Bool {
   part.accepts == motion
-    and (part.delivers == stages[at].built_to_deliver(motion)
-      or can_take(stages[at + 1..], part.delivers))
+    and (part.delivers == game.stages[at].built_to_deliver(motion)
+      or can_take(game, at + 1, part.delivers, sender: at))
 }
 
-// Whether these stages can start from this motion, with the parts that are in them.
-fn can_take(stages: [Stage], motion: Motion) -> Bool {
-  stage = stages.first() else return true
+// Whether the stages from `at` on can start from the motion that the part in `sender` delivers.
+fn can_take(game: Game, at: Size, motion: Motion, sender: Size) -> Bool {
+  stage = game.stages.get(at) else return true
   match (stage.part, stage.mount) {
-    (some(part), :hook(_)) => part.accepts == motion and can_take(stages[1..], part.delivers)
-    (some(part), _) => does_its_job(stages, 0, part, motion)
-    (none, :hook(_)) => can_take(stages[1..], motion)
-    (none, _) => Part.all.any(part => turns(part, motion, stage.built_to_deliver(motion)))
+    (some(part), :hook(_)) if part.accepts != motion => false
+    (some(part), :hook(_)) if part.delivers != motion => can_take(game, at + 1, part.delivers, at)
+    (_, :hook(_)) => can_take(game, at + 1, motion, sender)
+    (some(part), _) => does_its_job(game, at, part, motion)
+    (none, _) => can_mend_gap(game, at, motion, sender)
   }
+}
+
+// A gap that gets another motion than it was built for needs a part that's to be had.
+fn can_mend_gap(game: Game, gap: Size, motion: Motion, sender: Size) -> Bool {
+  missing = game.stages[gap].missing_part() else return false
+  missing.accepts == motion or Part.all.any(part => {
+    turns(part, motion, missing.delivers) and is_to_be_had(game, part, gap, sender)
+  })
+}
+
+// Whether she could get this part before the reaction reaches the gap, however far away it is. The
+// one in `sender` doesn't count, since the gap gets its motion from that.
+fn is_to_be_had(game: Game, part: Part, gap: Size, sender: Size) -> Bool {
+  for at, stage in game.stages {
+    if at == sender or stage.part != part { continue }
+    if game.why_stuck(at) is none or (at < gap and part.life is :reusable) { return true }
+  }
+
+  game.hands.has(part) or game.stages.any(stage => stage.spare == part)
 }
 
 // How many moves she has before the reaction reaches this stage. The last of them can be the

@@ -30,6 +30,24 @@ test "a part that would send on the wrong motion is the fault, and not the stage
   expect Part.all.filter(part => forecast.wants(part)) == [:skittle]
 }
 
+test "a detour on the hook before a gap is to be had for it, but not the part that it follows" {
+  var stages = copy crowded_machines()[0]
+  (stages[2].part, stages[3].part) = (:skittle, :tortoise)
+  expect Forecast.new(Game.new(stages)).faults.map(fault => fault.at) == [4]
+
+  // Only the dominoes could follow the dominoes.
+  stages = [
+    bolted(:marble),
+    bolted(:skittle),
+    gap(:spoon),
+    hook(:roll),
+    gap(:skittle),
+    bolted(:egg),
+  ]
+  stages[2].part = :dominoes
+  expect Forecast.new(Game.new(stages)).faults.map(fault => fault.at) == [2, 4]
+}
+
 test "a candle can stand in for a fuse" {
   fault = Forecast.new(Game.new(two_fuses())).faults[0]
   expect Part.all.filter(part => fault.is_mended_by(part)) == [:fuse, :candle]

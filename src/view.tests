@@ -19,11 +19,11 @@ fn Player.new() -> Player {
   }
 }
 
-fn Player.screen(edit self) -> Text {
-  @session
-    .render((edit provider) => with ui.View = edit provider { show(edit @app, edit @book) })
-    .text()
+fn Player.frame(edit self) -> tui.Frame {
+  @session.render((edit provider) => with ui.View = edit provider { show(edit @app, edit @book) })
 }
+
+fn Player.screen(edit self) -> Text { @frame().text() }
 
 fn Player.press(edit self, keys: Str) -> Text {
   @session.send_keys(keys)
@@ -418,11 +418,19 @@ fn needs(screen: Str) -> Text {
     .join(" ")
 }
 
+// Whether a shelf in the picture, and not just "Needs", has this name in red.
+fn Player.shows_in_red(edit self, name: Str) -> Bool {
+  @frame().runs().any(row => {
+    row.any(piece => piece.text.contains("─")) and row.has(run("{name}", danger))
+  })
+}
+
 test "a part is wrong if the machine has nothing that could follow it" {
   var player = Player.on(:monday, 103)
   screen = player.press("dsdg1")
   expect needs(screen) == "●ramp● in 19 ●seesaw§ in 21 ●skittle■ in 29"
   expect screen.contains("Space: take the skittle") and screen.contains("but should give a marble")
+  expect player.shows_in_red("skittle")
   expect needs(player.press("awts ")) == "●ramp● in 14 ●skittle■ in 24"
   expect player.screen().contains("tick 10 ")
 }
@@ -431,13 +439,13 @@ test "a part is wrong if all that could follow it fires too late" {
   var player = Player.on(:monday, 191)
   screen = player.press("ddgaasd1")
   expect needs(screen) == "●seesaw§ in 3 ●skittle■ in 20 ■spoon● in 22"
-  expect screen.contains("Space: take the seesaw")
+  expect screen.contains("Space: take the seesaw") and player.shows_in_red("seesaw")
 }
 
 test "a part is sound if one that could follow it has fired, or will in time" {
   var player = Player.on(:monday, 212)
   expect needs(player.press("sdddgaasa1")).contains("§?§ in 22")
-  expect not player.screen().contains("Space: take")
+  expect not player.screen().contains("Space: take") and not player.shows_in_red("seesaw")
   expect needs(player.press("dwawdddtaaasds ")) == "§trapdoor● in 9"
   player = Player.on(:monday, 244)
   expect needs(player.press("dgdssa1")) == "●skittle■ in 8 ■?▲ in 31"

@@ -13,7 +13,7 @@ test "a gap and a hook say what they're for" {
 
 test "a hook names the detour for the motion that it's going to get" {
   var stages = copy crowded_machines()[0]
-  stages[2].part = :skittle
+  (stages[0].spare, stages[2].part) = (:dominoes, :skittle)
   expect said_at(after(stages, ">>>")).ends_with("The tortoise would buy 10 ticks here.")
 }
 
