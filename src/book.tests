@@ -705,3 +705,40 @@ test "whatever fails as she presses c, no run is discarded without her yes" {
     expect saved("monday 1") == "tick 2 ★★★"
   })
 }
+
+const best_file = "{folder}/monday-1.best"
+
+test "a win outlasts a damaged best, and Enter makes it the best once the damage has gone" {
+  with_book(() => {
+    is_damaged_first = each(false, true)
+    if is_damaged_first { write_file(best_file, "toast") }
+    game = start("monday 1")
+    game.type_text(win.trim_suffix("\r"))
+    if not is_damaged_first {
+      wait(1s)
+      write_file(best_file, "toast")
+    }
+
+    quit(game, "\r\rq")
+    expect read_file_bytes(best_file) == copy "toast".bytes
+    remove_file(best_file)
+    again = start("monday 1")
+    expect top(screen(again)) == "Monday's breakfast seed 1 tick 46 ★★★"
+    expect breakfast(again, "\r") == "★★★ finish 35, New best!"
+    expect rows(press(again, "b")) == ["Monday's seed 1 ★★★ finish 35"]
+  })
+}
+
+test "if the damage goes at breakfast, the win becomes the best and leaves no run" {
+  with_book(() => {
+    game = start("monday 1")
+    _ = press(game, win.trim_suffix("\r"))
+    wait(1s)
+    write_file(best_file, "toast")
+    _ = breakfast(game, "\r")
+    remove_file(best_file)
+    wait(2s)
+    quit(game)
+    expect rows(press(start(""), "b")) == ["Monday's seed 1 ★★★ finish 35"]
+  })
+}
