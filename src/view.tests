@@ -2,7 +2,8 @@
 import system { FakeDisk }
 import ./game { Game, Move }
 import ./samples { missing_skittle, needs_detour, puzzle_of }
-import ./week { Day, Seed }
+import ./score { Score, Slate }
+import ./week { Day, MachineId, Seed }
 
 with Fs, Disk, FileInfo, FileControl = FakeDisk.new()
 
@@ -449,4 +450,76 @@ test "a part is sound if one that could follow it has fired, or will in time" {
   expect needs(player.press("dwawdddtaaasds ")) == "§trapdoor● in 9"
   player = Player.on(:monday, 244)
   expect needs(player.press("dgdssa1")) == "●skittle■ in 8 ■?▲ in 31"
+}
+
+const monday = MachineId { day: :monday, seed: 1 }
+
+// On Monday's seed 1, this finishes at tick 35.
+const win = "dd.....tddddsgaaa2a1aawddddtddssaa1"
+
+// Another start of the game, on Monday's seed 1. It saves nothing until it's drawn.
+fn Player.coming_back() -> Player {
+  var book = Book.new("book")
+  var app = book.begin(monday, fresh: monday)
+  app.is_reading_help = false
+  Player { ..Player(), app, book }
+}
+
+fn Player.start_afresh(edit self) {
+  _ = @press(if @app.is_mid_run() { "ry" } else { "r" })
+}
+
+table keys_for(slate: Slate) -> Str {
+  :clean   => ""
+  :rewound => "du"
+  :hinted  => "h"
+}
+
+type Doing = win(Slate, is_slow: Bool) | start_afresh | begin_a_run | leave_and_return | quit
+
+test "while no best can be saved, her last win is kept until she begins a run or discards it" (
+  is_damaged: Bool,
+  doings: List<Doing>,
+) {
+  set_time_limit(120s)
+  if is_damaged { Fs.files["book/monday-1.best"] = [0] } else { Fs.denied = ["book/monday-1.best"] }
+  var player = Player.coming_back(), owed: Score? = none
+  for doing in doings.first_items(6) {
+    match doing {
+      :win(slate, is_slow) => {
+        player.start_afresh()
+        _ = player.press("{keys_for(slate)}{win[..34]}{if is_slow { "." } else { "" }}1\r\r")
+        owed = Score { slate, finish: if is_slow { 36 } else { 35 } }
+      }
+      :start_afresh => {
+        if player.app.is_mid_run() { owed = none }
+        player.start_afresh()
+      }
+      :begin_a_run => {
+        player.start_afresh()
+        _ = player.press("d")
+        owed = none
+      }
+      :leave_and_return => for id in [monday.next(), monday] {
+        player.book.turn_to(edit player.app, id)
+      }
+      :quit => {
+        _ = player.press("q")
+        expect player.session.has_quit() or player.app.is_mid_run()
+        player = Player.coming_back()
+      }
+    }
+
+    // This is what she'd come back to after a kill.
+    _ = player.wait(1s)
+    var found = Player.coming_back().app
+    if owed is some(score) {
+      found.stand_back()
+      expect found.phase is :replay(_) and found.score() == score
+    } else {
+      expect found.history == player.app.history
+    }
+
+    expect Fs.files.get("book/monday-1.best") == if is_damaged { [0] } else { none }
+  }
 }
