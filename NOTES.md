@@ -18,6 +18,7 @@
 12. Whatever is damaged in the book is never played, replayed or overwritten.
 13. She takes over exactly what was on the screen, and her run up to there is the one that was replayed.
 14. Taking over never discards the moves of another unfinished run without her yes.
+15. A damaged best never costs her a run.
 
 ## Other rules
 - She may rewind. That takes the whole world back to an earlier tick, so "spent fuses stay spent" holds along any one run, and no fuse is ever gained by it.
@@ -45,6 +46,7 @@
 - A move, a rewind, taking over or the first hint counts as playing a machine. Opening it, replaying it or discarding its run doesn't.
 - A finish counts any part that she fitted, even one that the machine didn't need.
 - What can't be saved is kept until she quits, and tried again. Meanwhile it's in the book's page, and she can go back to it.
+- A win that's waiting to be saved is kept at the tick before its egg cracks. `r` at breakfast leaves it there until she begins a run, and neither `q` nor `c` on its own replay asks about it. Of two such wins on one machine, the later is kept, even if it's worse.
 - A damaged run doesn't stop that machine's best from being saved, nor a damaged best its run. If her place in the week is damaged, the game chooses as with an empty book.
 - `c` doesn't ask about a damaged run, which stays as it is while she plays on unsaved. It does ask if the run's file can't be opened, since that may hold moves.
 - Discarding a run doesn't discard one that another game has played since. Of two games, the one that last quit or changed machines says where she comes back to.

@@ -74,6 +74,7 @@ The book keeps each machine's unfinished run and its best. It saves by itself: q
 - **Taking over a best.** `c` closes the page and opens the best's machine, and keeps a run that you leave on another. If its own machine has an unfinished run past tick 0, the replay waits while `c` asks, and a yes discards that run.
 - **Two games** can be open at once. On the same machine, the run that was played last is kept.
 - **Trouble.** If a save fails, the top line says "Not saved", and `q` asks before it drops a run, until a later try works. The game says what it can't read, and leaves it as it is. To save there again, move the damaged file away.
+- **A win that has to wait.** Until a win can be saved as the best or compared with it, the book keeps it as that machine's unfinished run, with its stars. Open the machine and press Enter to crack the egg again. A new run that you begin there replaces it.
 
 The book is the folder ahead-of-the-egg, under `$XDG_STATE_HOME` or else `~/.local/state`. Monday's seed 1 is in monday-1.run and monday-1.best, each a checksum and a line of JSON, and the file named place says where you come back to.
 
@@ -95,13 +96,13 @@ The book is the folder ahead-of-the-egg, under `$XDG_STATE_HOME` or else `~/.loc
 - It begins at its machine's marble, and each tick is what one allowed move made of the tick before. Rewinding restores the previous tick exactly.
 - Only a key changes the run, and never a timer. Looking at other floors, asking for a hint and replaying take no time. That a key makes one move, and which, is only tested.
 - Only a run that has ended is replayed, and breakfast is served only if the egg cracked. That a cracked egg starts the replay is only tested.
-- `q` tries to save first, and doesn't quit without asking while the book holds a run with moves that it has still to save. That the book notices each move and each failed save, what the answers do, and that `r` and `n` ask, are only tested.
+- `q` tries to save first, and doesn't quit without asking while the book holds a run with moves that it has still to save, other than a win that's waiting. That the book notices each move and each failed save, what the answers do, and that `r` and `n` ask, are only tested.
 - The replay of a jam or an egg starts at the marble, and goes a tick at a time. Unless she presses `c`, nothing changes the run meanwhile or jumps over a tick. That the replay keeps going until it ends or she stops it, and that the book's page replays a best in the same way, are only tested.
 
 **For taking over:**
 - She plays on from the replay's tick, on the same machine, which is still running. Her run up to there is the one that was replayed, and she has its stars, but two at most.
 - That this is the tick on the screen, and that `c` or a yes does take over, are only tested. A `c` that arrives while the next tick is being drawn takes that tick.
-- Unless she has answered `y`, she takes over only after a check finds no other unfinished moves, in her open run or in the book. That it looks at the right machine and finds its saved run is only tested. It can't see moves that a second game has yet to save, so those can be lost unasked.
+- Unless she has answered `y`, she takes over only after a check finds no other unfinished moves, in her open run or in the book. The replayed win, if it's waiting to be saved, isn't another run. That it looks at the right machine and finds its saved run is only tested. It can't see moves that a second game has yet to save, so those can be lost unasked.
 - Saving the new run, keeping one on another machine, and that the replay waits for her answer, are only tested.
 
 **For the book:**
@@ -116,6 +117,7 @@ The book is the folder ahead-of-the-egg, under `$XDG_STATE_HOME` or else `~/.loc
 - That the search for a machine ends (Sunday's took about half a second at worst, over 3,000 seeds), that a seed keeps its machine, and that a missing fuse lies on the floor.
 - All that's drawn, since the proofs stop at the tick that's chosen for drawing. One test plays Sunday's machine by its keys, and compares each picture of the replay with the one that was played.
 - What Space does, that Enter lets only a sound machine run, what a refusal advises, and the report at breakfast.
+- That a win which can't be saved is kept as an unfinished run, and that Enter then wins with the same stars and finish.
 - The book's list, where you come back to, and which of two games' runs is kept. The list doesn't make each machine, so a sound file under another machine's name is only refused when it's opened or replayed.
 - The hints. A hint can miss a way that exists, and then asks you to rewind further than you need to.
 

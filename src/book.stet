@@ -14,6 +14,9 @@ pub type Book {
   shelf: Shelf,
   unsaved: Map<(MachineId, Kind), Record> = Map(),
 
+  // The wins that are kept as unfinished runs, until their machines' bests have been saved.
+  waiting: Map<MachineId, Record> = Map(),
+
   place: MachineId? = none,  // The machine that she'd come back to, if she left now.
   is_place_saved: Bool = true,
 
@@ -195,7 +198,11 @@ pub fn Book.would_discard_a_run(self, app: App, replayed: App) -> Bool {
 
   claim if not result {
     last Book.find(id: replayed.id(), kind: :run) returned found and match found.record {
-      some(run) => run.moves.size == 0 or run.moves == replayed.history.moves
+      some(run) => run.moves.size == 0
+        or run.moves == replayed.history.moves
+        or (@waiting.get(replayed.id()) is some(win)
+          and win.moves == replayed.history.moves
+          and run == win.before_the_crack())
       none => not found.is_out_of_reach
     }
   }
@@ -206,7 +213,14 @@ pub fn Book.would_discard_a_run(self, app: App, replayed: App) -> Bool {
   // Damage is never overwritten, but a file that can't be opened now may open for a later save.
   found = @find(replayed.id(), :run, replayed.puzzle.stages)
   run = found.record else return found.is_out_of_reach
-  not run.moves.is_empty() and run.moves != moves
+  whole = @win_kept_as(replayed.id(), run) else run
+  not run.moves.is_empty() and whole.moves != moves
+}
+
+// The win that this run stands in for, if it does.
+fn Book.win_kept_as(self, id: MachineId, run: Record) -> Record? {
+  win = try @waiting.get(id)
+  if run == win.before_the_crack() { win } else { none }
 }
 
 // The last save. It marks her place again, since another game may have marked its own.
@@ -227,12 +241,18 @@ pub fn Book.follow(edit self, edit app: App) {
   is_urgent = app.slate != @seen.slate or @place != place
   if @place != place { (@place, @is_place_saved) = (place, false) }
   if app.history.moves != @seen.moves or app.slate != @seen.slate {
+    was_waiting = @waiting.get(app.id()) == @seen
     @seen = app.record(@seen.played_at)
 
     // Discarding a run isn't playing, so it can't displace one that another game has played since.
     if @seen.has_begun() { @seen.played_at = now() }
     if is_cracked { return @enter_win(edit app, @seen) }
-    @unsaved[(app.id(), :run)] = @seen
+
+    // Going back to the marble from breakfast neither begins a run nor discards one.
+    if @seen.has_begun() or not was_waiting {
+      @waiting.swap_remove(app.id())
+      @unsaved[(app.id(), :run)] = @seen
+    }
   }
 
   if is_urgent { @save(edit app, brief_wait) }
@@ -240,7 +260,8 @@ pub fn Book.follow(edit self, edit app: App) {
 
 fn Book.enter_win(edit self, edit app: App, win: Record) {
   id = app.id()
-  @unsaved[(id, :run)] = Record { ..win, slate: :clean, moves: [] }
+  @waiting[id] = win
+  @unsaved[(id, :run)] = win.before_the_crack()
   is_new =
     @find(id, :best, win.stages).record.map(best => win.score().beats(best.score())) else true
   if is_new { @unsaved[(id, :best)] = win }
@@ -261,26 +282,9 @@ pub fn Book.has_unsaved(self) -> Bool { not @unsaved.is_empty() or not @is_place
 pub fn Book.save(edit self, edit app: App, wait: Duration) {
   claim is_untouched(app, old app)
 
-  var refused = Set<MachineId>()
-  for key in @unsaved.keys().sorted_by(key => key.1 is :run) {
-    (id, kind) = key
-    record = @unsaved.get(key) else panic("it's one of the keys")
-
-    // A run stays on the shelf until the best that it became is there.
-    if refused.has(id) and not record.has_begun() { continue }
-    @shelf.offer(id, kind, record, wait) catch e {
-      if e is not Unreadable(_) {
-        refused.add(id)
-        continue
-      }
-
-      if id == app.id() { @tell(edit app, title(kind)) }
-      if record.has_begun() { continue }  // Otherwise there's nothing to lose.
-    }
-
-    @unsaved.swap_remove(key)
-  }
-
+  is_best_refused = @offer_each(edit app, :best, wait)
+  @end_won_runs()
+  is_run_refused = @offer_each(edit app, :run, wait)
   if not @is_place_saved and @place is some(id) {
     @is_place_saved = true
     @shelf.mark_place(id, wait) catch e {
@@ -289,10 +293,43 @@ pub fn Book.save(edit self, edit app: App, wait: Duration) {
     }
   }
 
-  // A best that's kept out by damage only matters on its own machine.
-  @is_failing = not refused.is_empty()
+  // A win that's kept out by damage only matters on its own machine.
+  @is_failing = is_best_refused
+    or is_run_refused
     or not @is_place_saved
-    or @unsaved.any(((id, kind), _) => kind is :run or id == app.id())
+    or @unsaved.any(((id, kind), record) => {
+      id == app.id() or (kind is :run and @win_kept_as(id, record) is none)
+    })
+}
+
+// Offers the shelf each unsaved record of this kind. Returns whether one was refused for some other
+// reason than damage.
+fn Book.offer_each(edit self, edit app: App, kind: Kind, wait: Duration) -> Bool {
+  var is_refused = false
+  for key in @unsaved.keys().filter(key => key.1 == kind) {
+    record = @unsaved.get(key) else panic("it's one of the keys")
+    @shelf.offer(key.0, kind, record, wait) catch e {
+      if e is not Unreadable(_) {
+        is_refused = true
+        continue
+      }
+
+      if key.0 == app.id() { @tell(edit app, title(kind)) }
+      if record.has_begun() { continue }  // Otherwise there's nothing to lose.
+    }
+
+    @unsaved.swap_remove(key)
+  }
+
+  is_refused
+}
+
+// A win's run is over once it has been saved as the best, or compared with it.
+fn Book.end_won_runs(edit self) {
+  for id in @waiting.keys().filter(id => not @unsaved.has((id, :best))) {
+    win = @waiting.swap_remove(id) else panic("it's one of the keys")
+    @unsaved[(id, :run)] = Record { ..win, slate: :clean, moves: [] }
+  }
 }
 
 // Whether she has to be asked before she quits, going by the last save.
@@ -304,9 +341,12 @@ pub fn Book.would_lose_a_run(self, app: App) -> Bool {
   }
 
   claim every id: MachineId {
-    if @unsaved.get((id, :run)) is some(run) and run.moves.size > 0 { result }
+    if @unsaved.get((id, :run)) is some(run) and run.moves.size > 0 {
+      result or (@waiting.get(id) is some(win) and run == win.before_the_crack())
+    }
   }
 
-  (@is_failing and app.is_mid_run())
-    or @unsaved.any((key, record) => key.1 is :run and not record.moves.is_empty())
+  (@is_failing and app.is_mid_run()) or @unsaved.any((key, record) => {
+    key.1 is :run and not record.moves.is_empty() and @win_kept_as(key.0, record) is none
+  })
 }

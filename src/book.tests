@@ -266,7 +266,7 @@ test "a best that doesn't crack its egg is left alone, and runs are still saved"
     expect top(screen(game)).starts_with("Not saved")
     expect top(press(game, "n")).starts_with("Tuesday")
     quit(game, "dq")
-    quit(start("monday 1"), "ddq")
+    quit(start("monday 1"), "ryddq")
     expect saved("monday 1") == "tick 2 ★★★"
     expect read_file_bytes("{folder}/monday-1.best") == damaged
   })
@@ -499,10 +499,13 @@ test "whatever fails as the egg cracks, nothing is damaged, and the best is no w
       _ = game.wait_for_exit(1m)
     })
 
-    // Either the win is in the book, or the run that's about to win still is.
+    // Either the win is in the book, or the run that's about to win still is. That's at tick 46 if
+    // saving the best failed, or seemed to.
     expect rows(press(start("tuesday 5"), "b")) is ["Monday's seed 1 ★★★ finish 35"]
       | ["Monday's seed 1 ★★★ finish 35 unfinished at tick 35"]
       | ["Monday's seed 1 ★★★ finish 36 unfinished at tick 35"]
+      | ["Monday's seed 1 ★★★ finish 35 unfinished at tick 46"]
+      | ["Monday's seed 1 ★★★ finish 36 unfinished at tick 46"]
   })
 }
 
@@ -740,5 +743,45 @@ test "if the damage goes at breakfast, the win becomes the best and leaves no ru
     wait(2s)
     quit(game)
     expect rows(press(start(""), "b")) == ["Monday's seed 1 ★★★ finish 35"]
+  })
+}
+
+test "the page lists a win that's waiting as an unfinished run, and opens it" {
+  with_book(() => {
+    write_file(best_file, "toast")
+    game = start("monday 1")
+    _ = breakfast(game, win)
+    expect rows(press(game, each("b", "rb", "nb")))
+      == ["Monday's seed 1 best can't be read unfinished at tick 46"]
+    expect top(press(game, "\r")).ends_with("Monday's breakfast seed 1 tick 46 ★★★")
+  })
+}
+
+test "neither c nor q asks about a win that's waiting, even if its run can't be saved either" {
+  with_book(() => {
+    write_file(best_file, "toast")
+    game = start("monday 1")
+    match each(0..3) {
+      0 => {}
+      1 => write_file("{folder}/monday-1.run", "toast")
+      else => set_disk_fault(:full)
+    }
+
+    _ = press(game, win)
+    if each(false, true) { return quit(game) }
+    expect top(press(game, "c")).ends_with("tick 0 ★★")
+  })
+}
+
+test "a run that's begun after a win is left alone when the damage goes, in either game" {
+  with_book(() => {
+    write_file(best_file, "toast")
+    (first, second) = (start("monday 1"), start("monday 1"))
+    _ = breakfast(first, win)
+    _ = press(each(first, second), "rdd")
+    wait(1s)
+    remove_file(best_file)
+    for game in [first, second] { quit(game) }
+    expect rows(press(start(""), "b")) == ["Monday's seed 1 ★★★ finish 35 unfinished at tick 2"]
   })
 }

@@ -23,6 +23,11 @@ pub fn Record.has_begun(self) -> Bool { not @moves.is_empty() or @slate is not :
 
 pub fn Record.score(self) -> Score { Score.of(@moves, @slate) }
 
+// A win as an unfinished run. The egg is already firing then, so any move cracks it.
+pub fn Record.before_the_crack(self) -> Record {
+  Record { ..self, moves: @moves[..@moves.size - 1] }
+}
+
 // Makes the moves again. It's none if this is another machine, or if the rules refuse a move.
 pub fn Record.play_on(self, stages: [Stage]) -> History? {
   claim if result is some(run) {
