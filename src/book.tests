@@ -785,3 +785,26 @@ test "a run that's begun after a win is left alone when the damage goes, in eith
     expect rows(press(start(""), "b")) == ["Monday's seed 1 ★★★ finish 35 unfinished at tick 2"]
   })
 }
+
+test "h costs nothing when there's nothing left to repair" {
+  with_book(() => {
+    game = start("monday 1")
+    shown = press(game, win.replace("\r", "h"))
+    expect shown.contains("Hint: there's nothing left to repair.")
+    expect top(shown).ends_with("tick 35 ★★★")
+    quit(game)
+    again = start("monday 1")
+    expect top(screen(again)).ends_with("tick 35 ★★★")
+    expect breakfast(again, "\r") == "★★★ finish 35, New best!"
+  })
+}
+
+test "nor does it bring advice if she rewinds, and the next h costs what it always does" {
+  with_book(() => {
+    game = start("monday 1")
+    rewound = press(game, win.replace("\r", "hu"))
+    expect top(rewound).ends_with("tick 34 ★★") and not rewound.contains("Hint")
+    hinted = press(game, "h")
+    expect top(hinted).ends_with("tick 34 ★") and hinted.contains("Hint: fit the trapdoor.")
+  })
+}
