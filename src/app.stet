@@ -61,6 +61,11 @@ pub type App {
   // Nothing but a hint, a rewind or taking over costs a star.
   claim every method except [ask_for_hint, rewind, take_over, restart] { @slate == old @slate }
 
+  // While nothing is left to repair, only going back in time can cost one.
+  claim every method except [rewind, take_over, restart] {
+    @slate == old @slate or not Forecast.new(old @history.now).faults.is_empty()
+  }
+
 pub fn App.new(day: Day, seed: Seed) -> App { App.of(day, seed, week.make_puzzle(day, seed)) }
 
 pub fn App.of(day: Day, seed: Seed, take puzzle: Puzzle) -> App {
@@ -164,6 +169,9 @@ pub fn App.ask_for_hint(edit self) {
 }
 
 pub fn App.hint(self) -> Text? {
+  // She gets no advice while her run has more than one star.
+  claim if result is some(said) { @slate.stars == 1 or said == "there's nothing left to repair." }
+
   if @is_hinting and @phase is :playing { hint.advice(@history, @plan) } else { none }
 }
 
