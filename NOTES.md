@@ -19,6 +19,7 @@
 13. She takes over exactly what was on the screen, and her run up to there is the one that was replayed.
 14. Taking over never discards the moves of another unfinished run without her yes.
 15. A damaged best never costs her a run.
+16. She's never given a hint's advice while her run has more than ★.
 
 ## Other rules
 - She may rewind. That takes the whole world back to an earlier tick, so "spent fuses stay spent" holds along any one run, and no fuse is ever gained by it.

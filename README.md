@@ -67,7 +67,7 @@ The line under the title is the whole chain: `×` is a gap, `∪` a hook, `+` a 
 ## The breakfast book
 The book keeps each machine's unfinished run and its best. It saves by itself: quitting loses nothing, and a kill loses a second at most. However you open a machine, its run goes on where it stopped. With no arguments, the game opens the machine that you last had open, or the next in the week if you had just cracked its egg.
 
-- **Stars.** An egg earns ★★★ with no hint and no rewind, ★★ with rewinds but no hint, and otherwise ★. The top line shows what the run can still earn, and only starting afresh wins a star back.
+- **Stars.** An egg earns ★★★ with no hint and no rewind, ★★ with rewinds but no hint, and otherwise ★. The top line shows what the run can still earn, and only starting afresh wins a star back. While "Needs" says "nothing more!", `h` only says so, and doesn't count as a hint.
 - **Bests.** A run's finish is the tick on which you last fitted a part. The best has the most stars, and then the earliest finish. A tie keeps the older one.
 - **Discarding.** In mid-run `r` and `n` ask, and a yes discards the run, but never a best.
 - **The page.** `b` lists your machines, most recently played first. Up and down choose one, Enter opens it and keeps the run that you leave, `p` replays its best, and Esc closes the page.
@@ -107,7 +107,7 @@ The book is the folder ahead-of-the-egg, under `$XDG_STATE_HOME` or else `~/.loc
 
 **For the book:**
 - A record, which is a run or a best as it's saved, gives back the very run that went in, tick for tick, with its stars. It's never played on another machine, or past a move that the rules refuse. Which record is found for a machine, and when one is saved, are only tested.
-- Within a run, a hint leaves one star, a rewind or taking over leaves at most two, nothing else costs one, and only starting afresh wins one back. Taking over a best replaces her run, stars and all, so it can turn ★ into ★★. A record has the stars of its run, and its finish is its last fit.
+- Within a run, a hint leaves one star, a rewind or taking over leaves at most two, nothing else costs one, and only starting afresh wins one back. `h` costs nothing while no fault is shown, and she's never given advice while she has more than one star. Taking over a best replaces her run, stars and all, so it can turn ★ into ★★. A record has the stars of its run, and its finish is its last fit.
 - When the book chooses what to save, a best gives way only to one with more stars, or as many and an earlier finish. Nothing takes the place of a record that can't be decoded, a run that the rules refuse or a best that doesn't crack its egg. That the checksum catches other damage, and that what's chosen reaches the disk whole, through crashes and with two games at once, are only tested.
 - Saving never changes the run or its stars, and a machine opens at just the tick of the record that was found. On the book's page nothing changes the run, short of opening a machine or taking over its best.
 

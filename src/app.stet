@@ -32,6 +32,7 @@ pub type App {
   pub readonly looking_at: Size? = none,  // The floor that the player has scrolled to.
   plan: Plan,                             // The latest way that's known to save this machine.
   is_hinting: Bool = false,
+  is_reassured: Bool = false,             // She has just asked for a hint, and needed none.
   pub readonly refusal: Refusal? = none,  // Why the last thing that she tried didn't happen.
   pub notice: Text? = none,               // What the book can't read.
 }
@@ -141,6 +142,7 @@ fn App.move_on(edit self) {
   @refusal = none
   @notice = none
   @looking_at = none
+  @is_reassured = false
 }
 
 pub fn App.play(edit self, move: Move) {
@@ -160,18 +162,23 @@ pub fn App.play(edit self, move: Move) {
 }
 
 pub fn App.ask_for_hint(edit self) {
-  claim @slate.stars == 1
+  claim Forecast.new(@history.now).faults.is_empty() or @slate.stars == 1
 
   @move_on()
+  @is_reassured = Forecast.new(@history.now).faults.is_empty()
+  @is_hinting = not @is_reassured
+  if @is_reassured { return }
   @plan = hint.replan(@history, @plan, @puzzle.solution)
   @slate = :hinted
-  @is_hinting = true
 }
 
 pub fn App.hint(self) -> Text? {
   // She gets no advice while her run has more than one star.
-  claim if result is some(said) { @slate.stars == 1 or said == "there's nothing left to repair." }
+  claim if result is some(said) {
+    @slate.stars == 1 or said == "there's nothing left to repair."
+  }
 
+  if @is_reassured { return hint.nothing_left }
   if @is_hinting and @phase is :playing { hint.advice(@history, @plan) } else { none }
 }
 

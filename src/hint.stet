@@ -48,6 +48,8 @@ table arrow(direction: Direction) -> Str {
   :down  => "↓"
 }
 
+pub const nothing_left = "there's nothing left to repair."
+
 // How far to rewind to get back on the plan, or else the plan's next errand.
 pub fn advice(history: History, plan: Plan) -> Text? {
   astray = history.tick() - try plan.followed_until(history)
@@ -66,7 +68,7 @@ pub fn advice(history: History, plan: Plan) -> Text? {
     game.play(move) catch _ { panic("the plan works") }
   }
 
-  "there's nothing left to repair."
+  nothing_left
 }
 
 fn errand(path: Str, waits: Int, action: Str) -> Text {

@@ -347,6 +347,20 @@ test "a rewind costs a star and a hint two, and only starting afresh wins them b
   expect stars(player.press("r")) == 3
 }
 
+test "with nothing left to repair, h keeps her stars, and what it says lasts until she moves" {
+  var player = Player()
+  (help, earned) = each(("", 3), ("du", 2), ("h", 1))
+  screen = player.press("{help}{winning_keys}{each("", "a", "t1")}h")
+  expect screen.contains("nothing left to repair") and stars(screen) == earned
+  expect not player.press(each("u", "uuu", ".", "ry", "\r")).contains("Hint")
+}
+
+test "a hint that only says to rewind still costs two stars" {
+  var player = Player()
+  screen = player.press("{".".repeat(each(8, 10))}h")
+  expect screen.contains("Hint: rewind") and stars(screen) == 1
+}
+
 test "breakfast shows the run's stars and finish" {
   var player = Player()
   (help, earned) = each(("", "★★★"), ("d\x7f", "★★"), ("h", "★"))
