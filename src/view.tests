@@ -466,6 +466,19 @@ test "a part is sound if one that could follow it has fired, or will in time" {
   expect needs(player.press("dgdssa1")) == "●skittle■ in 8 ■?▲ in 31"
 }
 
+test "once a wrong part fires and nothing can follow it, both lines ask for a rewind" {
+  var player = Player.on(:tuesday, 387)
+  screen = player.press("....dssddgddwd1a")
+  expect needs(screen).starts_with("rewind! Jam in 1")
+  expect screen.contains("Nothing can mend this gap in time now. Press u to rewind.")
+}
+
+test "until it fires, she's still asked for the right part" {
+  var player = Player.on(:monday, 103)
+  expect needs(player.press("dsdg1{".".repeat(18)}")).starts_with("●ramp● in 1 ")
+  expect needs(player.press(".")).starts_with("rewind! Jam in 2")
+}
+
 const monday = MachineId { day: :monday, seed: 1 }
 
 // On Monday's seed 1, this finishes at tick 35.
