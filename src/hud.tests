@@ -58,7 +58,7 @@ fn mistakes(seed: u32) -> List<Mistake> {
   found
 }
 
-// Each tick until the machine jams, as she picks up a spare, walks to the gap and waits there.
+// Each tick up to the jam, as she picks up a spare, walks to the gap and waits there.
 fn Mistake.ticks(self) -> List<Game> {
   routes = Routes.new(@stages)
   var game = Game.new(@stages), ticks: List<Game> = [game]
@@ -69,7 +69,7 @@ fn Mistake.ticks(self) -> List<Game> {
     game.play(if step is some(direction) { :walk(direction) } else { :wait })
   }
 
-  ticks
+  ticks + [game]
 }
 
 fn Mistake.can_be_made_good(self, game: Game) -> Bool {
@@ -88,6 +88,19 @@ test "a part that changes what a gap gets is sound just while one to follow it i
   }
 }
 
+test "once it has begun to fire, she's asked for a part that's to be had, or else for a rewind" {
+  set_time_limit(120s)
+  for mistake in mistakes(u32(each(0..20))) {
+    for game in mistake.ticks().filter(game => game.reaction.has_reached(mistake.at)) {
+      is_lost = not mistake.can_be_made_good(game)
+      expect needs(game).contains("rewind") == is_lost and needs(game).contains("?") == not is_lost
+      if game.spot == mistake.gap {
+        expect words.stage_here(game, Forecast.new(game)).contains("rewind") == is_lost
+      }
+    }
+  }
+}
+
 fn expect_no_fools_errand(game: Game) {
   line = needs(game)
   if not line.contains("?") { return }
@@ -100,6 +113,12 @@ fn expect_no_fools_errand(game: Game) {
 test "whatever she has fitted, she's never sent for a part that she can't get" {
   set_time_limit(120s)
   for stages in every_filling(crowded_machines()[each(0..3)]) {
-    expect_no_fools_errand(Game.new(stages))
+    var game = Game.new(stages)
+    expect_no_fools_errand(game)
+    while game.is_running() {
+      front = game.reaction.front
+      game.play(:wait)
+      if game.reaction.front > front or not game.is_running() { expect_no_fools_errand(game) }
+    }
   }
 }
