@@ -20,6 +20,7 @@
 14. Taking over never discards the moves of another unfinished run without her yes.
 15. A damaged best never costs her a run.
 16. She's never given a hint's advice while her run has more than ★.
+17. "Needs" shows `?` only when a part with those marks is to be had.
 
 ## Other rules
 - She may rewind. That takes the whole world back to an earlier tick, so "spent fuses stay spent" holds along any one run, and no fuse is ever gained by it.
@@ -30,9 +31,9 @@
 - On a tick, her move comes before the machine's, so a gap that says "in 1" can still be filled.
 - A run is lost as soon as the reaction meets a gap or a part that wants another motion. Nothing restarts it.
 - The "Needs" line and the green parts cover the next three faults.
-- A wrong part is marked red in its own stage, with that stage's countdown. "Needs" then asks for what the gap should hold, or for a bare hook. If the wrong part has already fired, and has left a stage that came with the machine without its motion, it asks for a rewind.
+- A wrong part is marked red in its own stage, with that stage's countdown. "Needs" then asks for what the gap should hold, or for a bare hook. Once the wrong part has begun to fire, it asks for a rewind if that leaves a stage that came with the machine without its motion, or a gap with no part to be had. The gap's own line then asks for one too, and its picture keeps the `?`.
 - Neighboring gaps and hooks may be filled with any parts that work together, even if they aren't the ones that were removed. Space leaves such a repair alone.
-- A part that she has fitted elsewhere is to be had for a gap, even from a sound repair or a hook. The one that changes the gap's motion isn't, even with an empty hook between them. A part that's due to fire counts as if every fault before it had been put right.
+- A part that she has fitted elsewhere is to be had for a gap, even from a sound repair or a hook. The one that changes the gap's motion isn't, even with an empty hook between them. A part that's due to fire counts as if every fault before it had been put right, but once the machine has jammed no part in a stage counts.
 - Each spot of floor holds one part.
 - She can't put a part down at a stage that's open, since the same key fits it there. No solution or hint asks her to.
 - The marble and the egg can't be taken.

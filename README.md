@@ -42,7 +42,7 @@ The marble is already rolling. You are the inventor, `Ö`, and each move you mak
 
 - Each part accepts one kind of motion and delivers one: `●` roll, `■` push, `§` pull or `▲` heat. Any part with the right marks mends a gap.
 - You carry two parts. Some lie on the floor, and the rest have to be scavenged from stages that have fired. Those that you need turn green. Fuses and candles burn once.
-- A part of yours may change the motion that an empty gap will get, and "Needs" then asks for `?` between the new marks. Yours is sound only while such a part is *to be had*: in your hands, on the floor, or in another stage that you could take it from before the reaction reaches the gap. Otherwise it's red, like any wrong part. This ignores distance, and repairs that need two more parts, so a `?` may be too far away, and a red part might yet be made to work.
+- A part of yours may change the motion that an empty gap will get, and "Needs" then asks for `?` between the new marks. Yours is sound only while such a part is *to be had*: in your hands, on the floor, or in another stage that you could take it from before the reaction reaches the gap. Otherwise it's red, like any wrong part, and once it has begun to fire you're asked to rewind. This ignores distance, and repairs that need two more parts, so a `?` may be too far away, and a red part might yet be made to work.
 - To buy time, hang a slow detour on a hook: honey, a tortoise, a teabag or a candle.
 - When the egg cracks, the run is replayed from the marble on, and the next day's machine is larger.
 - During any replay, `c` takes over: you play on from the tick on the screen, and the later moves are gone. That counts as a rewind. On the last tick, where the machine has stopped, `c` does nothing.

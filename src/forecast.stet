@@ -10,7 +10,8 @@ const faults_in_mind = 3
 
 // A stage that has to be put right, and is going to get `receives`. A gap needs a part, and a hook
 // needs clearing. A bolted stage is a fault only once a wrong part has fired, and can't be mended.
-pub data Fault { at: Size, mount: Mount, receives: Motion }
+// Nor can a gap that `is_lost`, since no part that would follow the wrong one is to be had.
+pub data Fault { at: Size, mount: Mount, receives: Motion, is_lost: Bool = false }
 
 pub fn Fault.is_mended_by(self, part: Part) -> Bool {
   @mount is :gap(missing) and turns(part, @receives, missing.delivers)
@@ -67,6 +68,8 @@ pub fn Forecast.new(game: Game) -> Forecast {
   ahead = game.reaction.front + 1
   var faults = List<Fault>(), arrivals = List.filled(ahead, 0), detours = Map<Size, Part>()
   var motion = game.reaction.motion, ticks: Int = game.reaction.ticks_left
+  var sender = game.stages[..ahead].find_last_where(stage => not stage.is_empty_hook())
+    else panic("the marble comes first")
   for at in ahead..game.stages.size {
     invariant arrivals.size == at and ticks == countdown(game, at)
 
@@ -80,9 +83,11 @@ pub fn Forecast.new(game: Game) -> Forecast {
     }
 
     if stage.part is some(part) and does_its_job(game, at, part, motion) {
+      if stage.mount is not :hook(_) or part.delivers != motion { sender = at }
       motion = part.delivers
     } else if not stage.is_empty_hook() {
-      faults.push(Fault { at, mount: stage.mount, receives: motion })
+      is_lost = stage.mount is :gap(_) and not can_mend_gap(game, at, motion, sender)
+      faults.push(Fault { at, mount: stage.mount, receives: motion, is_lost })
       motion = stage.built_to_deliver(motion)
     }
   }
@@ -122,7 +127,7 @@ fn can_mend_gap(game: Game, gap: Size, motion: Motion, sender: Size) -> Bool {
 // one in `sender` doesn't count, since the gap gets its motion from that.
 fn is_to_be_had(game: Game, part: Part, gap: Size, sender: Size) -> Bool {
   for at, stage in game.stages {
-    if at == sender or stage.part != part { continue }
+    if at == sender or stage.part != part or not game.is_running() { continue }
     if game.why_stuck(at) is none or (at < gap and part.life is :reusable) { return true }
   }
 

@@ -57,12 +57,12 @@ pub fn next_faults(game: Game, forecast: Forecast) -> List<Run> {
 
 fn need(fault: Fault, style: Style) -> List<Run> {
   match fault.mount {
-    :gap(missing) => {
+    :gap(missing) if not fault.is_lost => {
       name = if fault.is_mended_by(missing) { missing.name } else { "?" }
       [mark(fault.receives), run(name, style), mark(missing.delivers)]
     }
     :hook(_) => [run("bare hook", style)]
-    :bolted => [run("rewind! Jam", style)]
+    :gap(_) | :bolted => [run("rewind! Jam", style)]
   }
 }
 

@@ -54,6 +54,7 @@ pub fn stage_here(game: Game, forecast: Forecast) -> Text {
   stage = game.here()
   fault = forecast.fault_at(game.spot)
   match (stage.part, stage.mount) {
+    _ if fault?.is_lost == true => "Nothing can mend this gap in time now. Press u to rewind."
     (some(part), _) if fault is some(wrong) and part.accepts != wrong.receives => {
       mismatch(part, wrong.receives)
     }
