@@ -808,3 +808,12 @@ test "nor does it bring advice if she rewinds, and the next h costs what it alwa
     expect top(hinted).ends_with("tick 34 ★") and hinted.contains("Hint: fit the trapdoor.")
   })
 }
+
+test "the page's message about one machine goes when she chooses another" {
+  with_book(() => {
+    game = start("monday 1")
+    expect press(game, "{win}\rn.bp").contains("That machine has no best yet.")
+    expect not press(game, down).contains("That machine")
+    expect top(press(game, "\r")).starts_with("Monday")
+  })
+}
