@@ -51,4 +51,5 @@
 - A win that's waiting to be saved is kept at the tick before its egg cracks. `r` at breakfast leaves it there until she begins a run, and neither `q` nor `c` on its own replay asks about it. Of two such wins on one machine, the later is kept, even if it's worse.
 - A damaged run doesn't stop that machine's best from being saved, nor a damaged best its run. If her place in the week is damaged, the game chooses as with an empty book.
 - `c` doesn't ask about a damaged run, which stays as it is while she plays on unsaved. It does ask if the run's file can't be opened, since that may hold moves.
+- On the book's page, a message about one machine goes when she chooses another, and one about the whole book stays.
 - Discarding a run doesn't discard one that another game has played since. Of two games, the one that last quit or changed machines says where she comes back to.

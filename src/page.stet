@@ -18,8 +18,13 @@ pub data Row {
 pub data Page {
   rows: List<Row>,
   selected: Size = 0,
-  notice: Text = "",
-  replay: App? = none,  // A best is replayed on a machine of its own, so that hers is left alone.
+  notice: Text = "",     // About the whole book.
+  remark: Text? = none,  // About the machine that's selected.
+  replay: App? = none,   // A best is replayed on a machine of its own, so that hers is left alone.
+}
+
+pub fn Page.select(edit self, at: Size) {
+  if at != @selected { (@selected, @remark) = (at, none) }
 }
 
 pub fn Row.line(self) -> List<Run> {

@@ -303,12 +303,14 @@ fn draw_page(edit page: Page, is_not_saved: Bool) {
   line([title(is_not_saved), run("The breakfast book", plain)])
   ui.panel("", () => {
     if page.rows.is_empty() { ui.label("It has no run and no best yet.") }
-    page.selected = ui.list("machines", page.rows.size, page.selected, at => {
+    chosen = ui.list("machines", page.rows.size, page.selected, at => {
       ui.styled_text(page.rows[at].line(), wraps: false)
     })
+
+    page.select(chosen)
   })
 
-  line([run(page.notice, danger)])
+  line([run(page.remark else page.notice, danger)])
   line(hud.keys([("↑↓", "choose"), ("Enter", "open"), ("p", "replay its best"), ("Esc", "close")]))
 }
 
@@ -336,8 +338,8 @@ fn page_keys(edit app: App, edit book: Book, now: Duration) {
     if ui.is_pressed(:enter) { return book.turn_to(edit app, row.id) }
     if is_typed('p') {
       page.replay = book.replay_of_best(row.id)
-      page.notice = if page.replay is not none {
-        ""
+      page.remark = if page.replay is not none {
+        none
       } else if row.best is none and not row.is_best_unreadable {
         "That machine has no best yet."
       } else {
