@@ -1,7 +1,7 @@
 # Notes
 
 ## Open questions about the spec
-- **Should `c` ever ask on the replay of her own jam or egg?** The ticket only has it ask for a best, but also says that taking over never discards another run without her yes. So it asks there too, if a second game has since saved other moves on that machine.
+- **Should `q` ask at breakfast if a win can be saved neither as the best nor as a run?** That takes a full disk, say, or damage to both files. The ticket says that `q` still doesn't ask, so it doesn't. The screen says "Not saved", and quitting then loses the win.
 
 ## Rules that must always hold
 1. A part fires when its neighbor delivers the kind of motion that it accepts, and never otherwise.
@@ -40,16 +40,17 @@
 - A detour also mends a gap that has its motions, and can be scavenged like any other part unless it burns.
 - A missing fuse is always lying somewhere on the floor. Another missing part may be gone for good, and then its twin has to be scavenged.
 - `r` and `n` ask first in the middle of a run, which is after tick 0 and before the egg cracks, jammed or not. At tick 0, `r` wipes the slate unasked, and `n` leaves it in the book.
-- While the screen says "Not saved", `q` asks in the middle of a run, and also if a run that she left on another machine isn't saved. It doesn't ask when only a best is unsaved. Ctrl-C never asks.
+- While the screen says "Not saved", `q` asks in the middle of a run, even if only a best is unsaved. At other times it asks only if a run that she left on another machine isn't saved. Ctrl-C never asks.
 - A hint goes away if she rewinds to before its advice begins. It never repeats her own moves as advice.
 - After Sunday comes Monday, with the next seed.
 - A run begins at her first move or hint. A refused move doesn't begin one, and the book doesn't keep a hint's advice.
 - A book that only knows her place is empty: the help page opens, and a start with no arguments takes a fresh Monday.
 - A move, a rewind, taking over or the first hint counts as playing a machine. Opening it, replaying it or discarding its run doesn't.
 - A finish counts any part that she fitted, even one that the machine didn't need.
-- What can't be saved is kept until she quits, and tried again. Meanwhile it's in the book's page, and she can go back to it.
+- What can't be saved is kept until she quits, and tried again. Meanwhile it's in the book's page, and she can go back to it. But while a best is damaged, the page shows the damage, and not the win that's waiting to be saved, whose run is listed as unfinished.
 - A win that's waiting to be saved is kept at the tick before its egg cracks. `r` at breakfast leaves it there until she begins a run, and neither `q` nor `c` on its own replay asks about it. Of two such wins on one machine, the later is kept, even if it's worse.
 - A damaged run doesn't stop that machine's best from being saved, nor a damaged best its run. If her place in the week is damaged, the game chooses as with an empty book.
+- `c` also asks on the replay of her own jam or egg, if a second game has saved other moves on that machine.
 - `c` doesn't ask about a damaged run, which stays as it is while she plays on unsaved. It does ask if the run's file can't be opened, since that may hold moves.
 - On the book's page, a message about one machine goes when she chooses another, and one about the whole book stays.
 - Discarding a run doesn't discard one that another game has played since. Of two games, the one that last quit or changed machines says where she comes back to.

@@ -817,3 +817,14 @@ test "the page's message about one machine goes when she chooses another" {
     expect top(press(game, "\r")).starts_with("Monday")
   })
 }
+
+test "in mid-run q asks while the screen says Not saved, even if that's only a best" {
+  with_book(() => {
+    write_file(best_file, "toast")
+    game = start("monday 1")
+    _ = press(game, "{win}\rrdd")
+    wait(1s)
+    expect saved("monday 1") == "tick 2 ★★★"
+    expect top(screen(game)).starts_with("Not saved") and press(game, "q").contains("y yes")
+  })
+}
