@@ -90,7 +90,7 @@ The book is the folder ahead-of-the-egg, under `$XDG_STATE_HOME` or else `~/.loc
 - A fuse or a candle that has been lit stays where it burnt, and the reaction never returns to it.
 - A part that came with the machine stays in it until it has fired. No part comes out while it's firing, whoever fitted it, and the marble and the egg never do. With a hand free, she can always take a reusable part that the reaction has left behind.
 - She can always fit a part in an empty stage that the reaction hasn't reached, and never in one that it has. Whenever the rules let a hand fit or drop its part, that's the move that's chosen for the hand's key.
-- While she walks or waits, each countdown goes down by one a tick, and the reaction arrives on the move that she makes when it says 1, unless it has stopped short. Which stages are marked as faults, and which parts they ask for, are only tested.
+- While she walks or waits, each countdown goes down by one a tick, and the reaction arrives on the move that she makes when it says 1, unless it has stopped short. Which stages are marked as faults, which parts they ask for, whether one is to be had and when she's asked to rewind are only tested.
 
 **For every run, however long:**
 - It begins at its machine's marble, and each tick is what one allowed move made of the tick before. Rewinding restores the previous tick exactly.
@@ -107,7 +107,7 @@ The book is the folder ahead-of-the-egg, under `$XDG_STATE_HOME` or else `~/.loc
 
 **For the book:**
 - A record, which is a run or a best as it's saved, gives back the very run that went in, tick for tick, with its stars. It's never played on another machine, or past a move that the rules refuse. Which record is found for a machine, and when one is saved, are only tested.
-- Within a run, a hint leaves one star, a rewind or taking over leaves at most two, nothing else costs one, and only starting afresh wins one back. `h` costs nothing while no fault is shown, and she's never given advice while she has more than one star. Taking over a best replaces her run, stars and all, so it can turn ★ into ★★. A record has the stars of its run, and its finish is its last fit.
+- Within a run, a hint leaves one star, a rewind or taking over leaves at most two, nothing else costs one, and only starting afresh wins one back. `h` counts as a hint unless the game finds no fault left, and she's never given advice while she has more than one star. Taking over a best replaces her run, stars and all, so it can turn ★ into ★★. A record has the stars of its run, and its finish is its last fit.
 - When the book chooses what to save, a best gives way only to one with more stars, or as many and an earlier finish. Nothing takes the place of a record that can't be decoded, a run that the rules refuse or a best that doesn't crack its egg. That the checksum catches other damage, and that what's chosen reaches the disk whole, through crashes and with two games at once, are only tested.
 - Saving never changes the run or its stars, and a machine opens at just the tick of the record that was found. On the book's page nothing changes the run, short of opening a machine or taking over its best.
 
