@@ -551,8 +551,11 @@ test "while no best can be saved, her last win is kept until she begins a run or
   }
 }
 
+// Each p makes a machine, which is slow.
+type FewChoices = List<u8> where it.size <= 12
+
 test "whatever she presses on the page, a message is about the machine that's chosen" (
-  choices: List<u8>,
+  choices: FewChoices,
 ) {
   set_time_limit(120s)
   Fs.files["book/tuesday-1.best"] = [0]
