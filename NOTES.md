@@ -1,8 +1,5 @@
 # Notes
 
-## Open questions about the spec
-- **Should `q` ask at breakfast if a win can be saved neither as the best nor as a run?** That takes a full disk, say, or damage to both files. The ticket says that `q` still doesn't ask, so it doesn't. The screen says "Not saved", and quitting then loses the win.
-
 ## Rules that must always hold
 1. A part fires when its neighbor delivers the kind of motion that it accepts, and never otherwise.
 2. A spent fuse stays spent.

@@ -42,7 +42,7 @@ The marble is already rolling. You are the inventor, `Ö`, and each move you mak
 
 - Each part accepts one kind of motion and delivers one: `●` roll, `■` push, `§` pull or `▲` heat. Any part with the right marks mends a gap.
 - You carry two parts. Some lie on the floor, and the rest have to be scavenged from stages that have fired. Those that you need turn green. Fuses and candles burn once.
-- A part of yours may change the motion that an empty gap will get, and "Needs" then asks for `?` between the new marks. Yours is sound only while such a part is *to be had*: in your hands, on the floor, or in another stage that you could take it from before the reaction reaches the gap. Otherwise it's red, like any wrong part, and once it has begun to fire you're asked to rewind. This ignores distance, and repairs that need two more parts, so a `?` may be too far away, and a red part might yet be made to work.
+- A part of yours may change the motion that an empty gap will get, and "Needs" then asks for `?` between the new marks. Yours is sound only while such a part is *to be had*: in your hands, on the floor, or in another stage that you could take it from before the reaction reaches the gap. Otherwise it's red, like any wrong part, and once it has begun to fire you're asked to rewind.
 - To buy time, hang a slow detour on a hook: honey, a tortoise, a teabag or a candle.
 - When the egg cracks, the run is replayed from the marble on, and the next day's machine is larger.
 - During any replay, `c` takes over: you play on from the tick on the screen, and the later moves are gone. That counts as a rewind. On the last tick, where the machine has stopped, `c` does nothing.
@@ -78,6 +78,20 @@ The book keeps each machine's unfinished run and its best. It saves by itself: q
 
 The book is the folder ahead-of-the-egg, under `$XDG_STATE_HOME` or else `~/.local/state`. Monday's seed 1 is in monday-1.run and monday-1.best, each a checksum and a line of JSON, and the file named place says where you come back to.
 
+## Limits
+- The game needs a UTF-8 terminal of at least 80 by 24.
+- Making a machine takes a moment. Sunday's took about half a second at worst, over 3,000 seeds.
+- A hint can miss a way that exists, and then asks you to rewind further than you need to.
+- When the game decides whether a part is to be had, it ignores distance, and repairs that need two more parts. So the part for a `?` may be too far away, and a red part might yet be made to work.
+- If `c` arrives while the next tick of a replay is being drawn, you take over at that tick.
+- If the game is killed, it can lose the moves of the last second.
+- One move in a second game on the same machine replaces a longer run, without asking.
+- `c` can't see moves that a second game has yet to save, so it can discard those without asking.
+- If you restore a run's file while you're playing that machine, it's overwritten. If the file is damaged or removed after your last save, that can go unnoticed.
+- If a sound file has another machine's name, the book's page lists it, and only refuses it when you open or replay it.
+- Breakfast goes on saying that the best can't be read, even after the damage has gone and the win is saved.
+- If a win can be saved neither as a best nor as a run, `q` doesn't ask, and the win is lost. That takes a full disk, say, or damage to both files.
+
 ## What's proved
 "She" is the inventor, whom you play.
 
@@ -101,8 +115,8 @@ The book is the folder ahead-of-the-egg, under `$XDG_STATE_HOME` or else `~/.loc
 
 **For taking over:**
 - She plays on from the replay's tick, on the same machine, which is still running. Her run up to there is the one that was replayed, and she has its stars, but two at most.
-- That this is the tick on the screen, and that `c` or a yes does take over, are only tested. A `c` that arrives while the next tick is being drawn takes that tick.
-- Unless she has answered `y`, she takes over only after a check finds no other unfinished moves, in her open run or in the book. The replayed win, if it's waiting to be saved, isn't another run. That it looks at the right machine and finds its saved run is only tested. It can't see moves that a second game has yet to save, so those can be lost unasked.
+- That this is the tick on the screen, and that `c` or a yes does take over, are only tested.
+- Unless she has answered `y`, she takes over only after a check finds no other unfinished moves, in her open run or in the book. The replayed win, if it's waiting to be saved, isn't another run. That it looks at the right machine and finds its saved run is only tested.
 - Saving the new run, keeping one on another machine, and that the replay waits for her answer, are only tested.
 
 **For the book:**
@@ -118,8 +132,8 @@ The book is the folder ahead-of-the-egg, under `$XDG_STATE_HOME` or else `~/.loc
 - All that's drawn, since the proofs stop at the tick that's chosen for drawing. One test plays Sunday's machine by its keys, and compares each picture of the replay with the one that was played.
 - What Space does, that Enter lets only a sound machine run, what a refusal advises, and the report at breakfast.
 - That a win which can't be saved is kept as an unfinished run, and that Enter then wins with the same stars and finish.
-- The book's list, where you come back to, and which of two games' runs is kept. The list doesn't make each machine, so a sound file under another machine's name is only refused when it's opened or replayed.
-- The hints. A hint can miss a way that exists, and then asks you to rewind further than you need to.
+- The book's list, where you come back to, and which of two games' runs is kept.
+- The hints.
 
 Most of the proofs are about calls that return, so they don't rule out a panic. Indexes and sums are proved or checked at run time.
 
