@@ -828,3 +828,16 @@ test "in mid-run q asks while the screen says Not saved, even if that's only a b
     expect top(screen(game)).starts_with("Not saved") and press(game, "q").contains("y yes")
   })
 }
+
+test "if the run and the best are both damaged, a win isn't saved, and q doesn't ask" {
+  with_book(() => {
+    files = ["{folder}/monday-1.run", "{folder}/monday-1.best"]
+    for file in files { write_file(file, "toast") }
+    game = start("monday 1")
+    expect screen(game).contains("The book can't read the saved run or the best.")
+    expect breakfast(game, win).starts_with("★★★ finish 35,")
+    expect top(screen(game)).starts_with("Not saved")
+    quit(game)
+    for file in files { expect read_file_bytes(file) == copy "toast".bytes }
+  })
+}

@@ -484,10 +484,10 @@ const monday = MachineId { day: :monday, seed: 1 }
 // On Monday's seed 1, this finishes at tick 35.
 const win = "dd.....tddddsgaaa2a1aawddddtddssaa1"
 
-// Another start of the game, on Monday's seed 1. It saves nothing until it's drawn.
-fn Player.coming_back() -> Player {
+// Another start of the game, with the book that's on the disk. It saves nothing until it's drawn.
+fn Player.coming_back(id: MachineId = monday) -> Player {
   var book = Book.new("book")
-  var app = book.begin(monday, fresh: monday)
+  var app = book.begin(id, fresh: id)
   app.is_reading_help = false
   Player { ..Player(), app, book }
 }
@@ -583,4 +583,69 @@ test "a message about the whole book stays when she chooses another machine" {
   expect player.press("hnhb").contains("The book can't read its folder.")
   expect player.press("\x1b[B").contains("The book can't read its folder.")
   expect player.book.page?.selected == 1
+}
+
+test "each refusal on Monday is explained and costs nothing, and the ladder is pointed out" {
+  var player = Player.coming_back()
+  expect player.press("a").contains("She can't go that way. Only a ladder leads to another floor.")
+  expect player.press("1").contains("That hand is empty.")
+  screen = player.press("t")
+  expect screen.contains("That's built into the machine.") and screen.contains("tick 0   ★★★\n")
+  expect screen.lines().first_where(line => line.contains("Hands"))?.ends_with("↓ ladder") == true
+}
+
+test "Esc, Space and ? each close the help page, and take no time" {
+  var player = Player.coming_back()
+  expect player.press("?").contains("Press Enter to play.")
+  screen = player.press(each("\x1b", " ", "?"))
+  expect not screen.contains("Press Enter to play.") and screen.contains("tick 0 ")
+}
+
+test "r and n each have their own question, and Esc answers no" {
+  var player = Player.coming_back()
+  before = player.press("d")
+  (key, question) =
+    each(("r", "Start this machine again?"), ("n", "Give up on this machine, and try another?"))
+  expect player.press(key).contains(question)
+  expect player.press("\x1b") == before and before.contains("seed 1   tick 1 ")
+}
+
+test "Esc skips the replay, and breakfast reports on the run" {
+  var player = Player.coming_back()
+  expect player.press("{win}\r").contains("Replay")
+  screen = player.press("\x1b")
+  expect screen.contains("3 repairs in 47 ticks")
+  expect screen.contains("2 parts scavenged, 0 detours")
+  expect screen.contains("Closest call: 4 ticks to spare")
+}
+
+const readme: Str = embed "../README.md"
+
+test "the example in README.md is what's drawn, and a wider screen has it in the middle" {
+  (_, some(rest)) = readme.cut_text("```text\n") else panic("it has no picture")
+  shown = rest.cut_text("```").0.lines()
+  var player = Player.coming_back(MachineId { day: :tuesday, seed: 5 })
+  expect player.press("dddgdgdd1").lines() == shown and shown.size == 24
+  player.session.resize((120, 24))
+  expect player.screen().lines().map(line => "{line}") == shown.map(line => " ".repeat(20) + line)
+}
+
+test "after the largest seed, n opens seed 0" {
+  var player = Player.coming_back(MachineId { day: :monday, seed: 4294967295 })
+  expect player.press("n").contains("Monday's breakfast   seed 0   tick 0 ")
+}
+
+test "a gap that can't be mended keeps its ? in the picture" {
+  var player = Player.coming_back(MachineId { day: :tuesday, seed: 387 })
+  screen = player.press("....dssddgddwd1a")
+  expect needs(screen).starts_with("rewind! Jam in 1") and screen.contains("▲────?───●")
+}
+
+test "looking about doesn't clear the word that nothing is left to repair, but a rewind does" {
+  var player = Player.coming_back()
+  looked = player.press("{win}h]")
+  expect looked.contains("Hint: there's nothing left to repair.") and stars(looked) == 3
+  again = player.press("u1")
+  expect again.contains("tick 35 ") and stars(again) == 2
+  expect again.contains("Every link is sound. Press Enter to stand back and watch.")
 }
