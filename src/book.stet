@@ -35,12 +35,12 @@ pub const last_wait = 2s
 
 pub fn Book.new(take folder: Path?) -> Book { Book { shelf: Shelf { folder } } }
 
-// If the file is damaged, `record` can still be one that isn't saved.
-data Found { record: Record?, is_unreadable: Bool, is_out_of_reach: Bool = false }
+// Even if the file is unreadable, `record` can be one that isn't saved.
+data Found { record: Record?, unreadable: Unreadable? = none }
 
 fn Book.find(self, id: MachineId, kind: Kind, stages: [Stage]?) -> Found {
-  var found = (Found { record: @shelf.read(id, kind, stages), is_unreadable: false }) catch e {
-    Found { record: none, is_unreadable: true, is_out_of_reach: e.is_out_of_reach }
+  var found = (Found { record: @shelf.read(id, kind, stages) }) catch unreadable {
+    Found { record: none, unreadable }
   }
 
   // As on the shelf, a record counts only on the very machine that it was played on.
@@ -81,12 +81,12 @@ fn Book.row(self, id: MachineId) -> Row? {
     played_at: max(run.record?.played_at else 0, best.record?.played_at else 0),
     best: best.record?.score(),
     tick: if run.record is some(record) and record.has_begun() { record.moves.size } else { none },
-    is_best_unreadable: best.is_unreadable,
-    is_run_unreadable: run.is_unreadable,
+    is_best_unreadable: best.unreadable is not none,
+    is_run_unreadable: run.unreadable is not none,
   }
 
   is_blank =
-    row.best is none and row.tick is none and not run.is_unreadable and not best.is_unreadable
+    row.best is none and row.tick is none and run.unreadable is none and best.unreadable is none
   if is_blank { none } else { row }
 }
 
@@ -112,7 +112,7 @@ pub fn Book.open_page(edit self) {
 pub fn Book.replay_of_best(self, id: MachineId) -> App? {
   fresh = App.new(id.day, id.seed)
   found = @find(id, :best, fresh.puzzle.stages)
-  if found.is_unreadable { return none }
+  if found.unreadable is not none { return none }
   var best = resumed(fresh, try found.record) else panic("it was checked on this machine")
   best.start_replay()
   best
@@ -151,8 +151,8 @@ fn Book.open(edit self, take fresh: App) -> App {
   record = found.record else fresh.record(0)
   var opened = resumed(fresh, record) else panic("it was checked on this machine")
   @start_following(record)
-  if found.is_unreadable { @tell(edit opened, title(:run)) }
-  if @find(fresh.id(), :best, fresh.puzzle.stages).is_unreadable {
+  if found.unreadable is not none { @tell(edit opened, title(:run)) }
+  if @find(fresh.id(), :best, fresh.puzzle.stages).unreadable is not none {
     @tell(edit opened, title(:best))
   }
 
@@ -203,7 +203,7 @@ pub fn Book.would_discard_a_run(self, app: App, replayed: App) -> Bool {
         or (@waiting.get(replayed.id()) is some(win)
           and win.moves == replayed.history.moves
           and run == win.before_the_crack())
-      none => not found.is_out_of_reach
+      none => found.unreadable is not some(Unreadable { is_out_of_reach: true })
     }
   }
 
@@ -212,7 +212,7 @@ pub fn Book.would_discard_a_run(self, app: App, replayed: App) -> Bool {
 
   // Damage is never overwritten, but a file that can't be opened now may open for a later save.
   found = @find(replayed.id(), :run, replayed.puzzle.stages)
-  run = found.record else return found.is_out_of_reach
+  run = found.record else return found.unreadable?.is_out_of_reach == true
   whole = @win_kept_as(replayed.id(), run) else run
   not run.moves.is_empty() and whole.moves != moves
 }
@@ -269,7 +269,7 @@ fn Book.enter_win(edit self, edit app: App, win: Record) {
 
   // Another game may have got a better one in first.
   @verdict = match @find(id, :best, win.stages) {
-    Found { record: some(best), is_unreadable: false, .. } => {
+    Found { record: some(best), unreadable: none } => {
       if is_new and best == win { :new_best } else { :stands(best.score()) }
     }
     else => :unknown
