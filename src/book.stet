@@ -1,5 +1,6 @@
 // The breakfast book, as one game sees it: what's on the shelf, and what it still has to save.
 import ./app { App, is_taken_over, resumed }
+import ./backlog { Backlog }
 import ./machine { Stage }
 import ./page { Page, Row }
 import ./record { Record }
@@ -12,18 +13,15 @@ pub type Verdict = new_best | stands(Score) | unknown
 
 pub type Book {
   shelf: Shelf,
-  unsaved: Map<(MachineId, Kind), Record> = Map(),
-
-  // The wins that are kept as unfinished runs, until their machines' bests have been saved.
-  waiting: Map<MachineId, Record> = Map(),
-
+  backlog: Backlog = Backlog.new(),
   place: MachineId? = none,  // The machine that she'd come back to, if she left now.
   is_place_saved: Bool = true,
 
   // The open machine's run, as it was after the last key.
   seen: Record = Record { played_at: 0, slate: :clean, moves: [], stages: [] },
+  has_won: Bool = false,  // Whether that run has cracked its egg.
   told: List<Text> = [],  // What she's been told can't be read, since she opened the machine.
-  pub readonly is_failing: Bool = false,  // Whether the last save left something out.
+  pub readonly is_failing: Bool = false,  // Whether the last save left out anything that matters.
   pub readonly verdict: Verdict = :unknown,
   pub page: Page? = none,
 }
@@ -44,7 +42,7 @@ fn Book.find(self, id: MachineId, kind: Kind, stages: [Stage]?) -> Found {
   }
 
   // As on the shelf, a record counts only on the very machine that it was played on.
-  unsaved = @unsaved.get((id, kind)) else return found
+  unsaved = @backlog.unsaved(id, kind) else return found
   if stages is some(own) and unsaved.stages != own { return found }
   if found.record is some(kept) and not shelf.replaces(kind, unsaved, kept, now()) { return found }
   found.record = unsaved
@@ -103,7 +101,7 @@ pub fn Book.open_page(edit self) {
     Set<MachineId>()
   }
 
-  for (id, _), _ in @unsaved { machines.add(id) }
+  for kind in Kind.all { machines.extend(@backlog.machines(kind)) }
   rows = machines.filter_map(id => @row(id)).sorted_by(row => row.played_at).reversed()
   @page = Page { rows, notice }
 }
@@ -161,7 +159,7 @@ fn Book.open(edit self, take fresh: App) -> App {
 
 // Forgets the machine that was open, for one whose run is in this record.
 fn Book.start_following(edit self, take record: Record) {
-  @seen = record
+  (@seen, @has_won) = (record, false)
   @place = none
   @told.clear()
 }
@@ -200,7 +198,7 @@ pub fn Book.would_discard_a_run(self, app: App, replayed: App) -> Bool {
     last Book.find(id: replayed.id(), kind: :run) returned found and match found.record {
       some(run) => run.moves.size == 0
         or run.moves == replayed.history.moves
-        or (@waiting.get(replayed.id()) is some(win)
+        or (@backlog.waiting_win(replayed.id()) is some(win)
           and win.moves == replayed.history.moves
           and run == win.before_the_crack())
       none => found.unreadable is not some(Unreadable { is_out_of_reach: true })
@@ -213,14 +211,15 @@ pub fn Book.would_discard_a_run(self, app: App, replayed: App) -> Bool {
   // Damage is never overwritten, but a file that can't be opened now may open for a later save.
   found = @find(replayed.id(), :run, replayed.puzzle.stages)
   run = found.record else return found.unreadable?.is_out_of_reach == true
-  whole = @win_kept_as(replayed.id(), run) else run
-  not run.moves.is_empty() and whole.moves != moves
-}
+  if run.moves.is_empty() { return false }
 
-// The win that this run stands in for, if it does.
-fn Book.win_kept_as(self, id: MachineId, run: Record) -> Record? {
-  win = try @waiting.get(id)
-  if run == win.before_the_crack() { win } else { none }
+  // The file of a win that's waiting holds all but its last move, unless a second game has saved
+  // another run there since.
+  if @backlog.waiting_win(replayed.id()) is some(win) and run == win.before_the_crack() {
+    win.moves != moves
+  } else {
+    run.moves != moves
+  }
 }
 
 // The last save. It marks her place again, since another game may have marked its own.
@@ -241,7 +240,7 @@ pub fn Book.follow(edit self, edit app: App) {
   is_urgent = app.slate != @seen.slate or @place != place
   if @place != place { (@place, @is_place_saved) = (place, false) }
   if app.history.moves != @seen.moves or app.slate != @seen.slate {
-    was_waiting = @waiting.get(app.id()) == @seen
+    had_won = replace(edit @has_won, is_cracked)
     @seen = app.record(@seen.played_at)
 
     // Discarding a run isn't playing, so it can't displace one that another game has played since.
@@ -249,10 +248,9 @@ pub fn Book.follow(edit self, edit app: App) {
     if is_cracked { return @enter_win(edit app, @seen) }
 
     // Going back to the marble from breakfast neither begins a run nor discards one.
-    if @seen.has_begun() or not was_waiting {
-      @waiting.swap_remove(app.id())
-      @unsaved[(app.id(), :run)] = @seen
-    }
+    is_still_waiting =
+      had_won and not @seen.has_begun() and @backlog.waiting_win(app.id()) is not none
+    if not is_still_waiting { @backlog.add_run(app.id(), @seen) }
   }
 
   if is_urgent { @save(edit app, brief_wait) }
@@ -260,11 +258,9 @@ pub fn Book.follow(edit self, edit app: App) {
 
 fn Book.enter_win(edit self, edit app: App, win: Record) {
   id = app.id()
-  @waiting[id] = win
-  @unsaved[(id, :run)] = win.before_the_crack()
   is_new =
     @find(id, :best, win.stages).record.map(best => win.score().beats(best.score())) else true
-  if is_new { @unsaved[(id, :best)] = win }
+  @backlog.add_win(id, win, is_new_best: is_new)
   @save(edit app, last_wait)
 
   // Another game may have got a better one in first.
@@ -276,15 +272,42 @@ fn Book.enter_win(edit self, edit app: App, win: Record) {
   }
 }
 
-pub fn Book.has_unsaved(self) -> Bool { not @unsaved.is_empty() or not @is_place_saved }
+pub fn Book.has_unsaved(self) -> Bool { not @backlog.is_empty() or not @is_place_saved }
 
 // Saves all that it can, and keeps the rest for another try.
 pub fn Book.save(edit self, edit app: App, wait: Duration) {
   claim is_untouched(app, old app)
 
-  is_best_refused = @offer_each(edit app, :best, wait)
-  @end_won_runs()
-  is_run_refused = @offer_each(edit app, :run, wait)
+  @is_failing = false
+  for id in @backlog.machines(:best) { @offer(edit app, id, :best, wait) }
+  @backlog.end_won_runs()
+  for id in @backlog.machines(:run) { @offer(edit app, id, :run, wait) }
+  @save_place(edit app, wait)
+}
+
+// Offers the shelf one record from the backlog.
+fn Book.offer(edit self, edit app: App, id: MachineId, kind: Kind, wait: Duration) {
+  record = @backlog.unsaved(id, kind) else return
+  @shelf.offer(id, kind, record, wait) catch e {
+    if e is Unreadable(_) { @meet_damage(edit app, id, kind, record) } else { @is_failing = true }
+    return
+  }
+
+  @backlog.cross_off(id, kind)
+}
+
+// The file that should hold this record is damaged, and stays so until she moves it away.
+fn Book.meet_damage(edit self, edit app: App, id: MachineId, kind: Kind, record: Record) {
+  is_open = id == app.id()
+  if is_open { @tell(edit app, title(kind)) }
+  if not record.has_begun() { return @backlog.cross_off(id, kind) }  // There's nothing to lose.
+
+  // A win that's kept out by damage only matters on its own machine.
+  is_win = kind is :best or @backlog.waiting_win(id) is not none
+  if is_open or not is_win { @is_failing = true }
+}
+
+fn Book.save_place(edit self, edit app: App, wait: Duration) {
   if not @is_place_saved and @place is some(id) {
     @is_place_saved = true
     @shelf.mark_place(id, wait) catch e {
@@ -293,43 +316,7 @@ pub fn Book.save(edit self, edit app: App, wait: Duration) {
     }
   }
 
-  // A win that's kept out by damage only matters on its own machine.
-  @is_failing = is_best_refused
-    or is_run_refused
-    or not @is_place_saved
-    or @unsaved.any(((id, kind), record) => {
-      id == app.id() or (kind is :run and @win_kept_as(id, record) is none)
-    })
-}
-
-// Offers the shelf each unsaved record of this kind. Returns whether one was refused for some other
-// reason than damage.
-fn Book.offer_each(edit self, edit app: App, kind: Kind, wait: Duration) -> Bool {
-  var is_refused = false
-  for key in @unsaved.keys().filter(key => key.1 == kind) {
-    record = @unsaved.get(key) else panic("it's one of the keys")
-    @shelf.offer(key.0, kind, record, wait) catch e {
-      if e is not Unreadable(_) {
-        is_refused = true
-        continue
-      }
-
-      if key.0 == app.id() { @tell(edit app, title(kind)) }
-      if record.has_begun() { continue }  // Otherwise there's nothing to lose.
-    }
-
-    @unsaved.swap_remove(key)
-  }
-
-  is_refused
-}
-
-// A win's run is over once it has been saved as the best, or compared with it.
-fn Book.end_won_runs(edit self) {
-  for id in @waiting.keys().filter(id => not @unsaved.has((id, :best))) {
-    win = @waiting.swap_remove(id) else panic("it's one of the keys")
-    @unsaved[(id, :run)] = Record { ..win, slate: :clean, moves: [] }
-  }
+  if not @is_place_saved { @is_failing = true }
 }
 
 // Whether she has to be asked before she quits, going by the last save.
@@ -341,12 +328,10 @@ pub fn Book.would_lose_a_run(self, app: App) -> Bool {
   }
 
   claim every id: MachineId {
-    if @unsaved.get((id, :run)) is some(run) and run.moves.size > 0 {
-      result or (@waiting.get(id) is some(win) and run == win.before_the_crack())
+    if @backlog.unsaved(id, :run) is some(run) and run.moves.size > 0 {
+      result or (@backlog.waiting_win(id) is some(win) and run == win.before_the_crack())
     }
   }
 
-  (@is_failing and app.is_mid_run()) or @unsaved.any((key, record) => {
-    key.1 is :run and not record.moves.is_empty() and @win_kept_as(key.0, record) is none
-  })
+  (@is_failing and app.is_mid_run()) or @backlog.has_unsaved_moves()
 }
