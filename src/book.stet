@@ -19,7 +19,7 @@ pub type Book {
 
   // The open machine's run, as it was after the last key.
   seen: Record = Record { played_at: 0, slate: :clean, moves: [], stages: [] },
-  has_won: Bool = false,  // Whether that run has cracked its egg.
+  is_seen_won: Bool = false,  // Whether that run has cracked its egg.
   told: List<Text> = [],  // What she's been told can't be read, since she opened the machine.
   pub readonly is_failing: Bool = false,  // Whether the last save left out anything that matters.
   pub readonly verdict: Verdict = :unknown,
@@ -159,7 +159,7 @@ fn Book.open(edit self, take fresh: App) -> App {
 
 // Forgets the machine that was open, for one whose run is in this record.
 fn Book.start_following(edit self, take record: Record) {
-  (@seen, @has_won) = (record, false)
+  (@seen, @is_seen_won) = (record, false)
   @place = none
   @told.clear()
 }
@@ -235,38 +235,56 @@ pub fn Book.close(edit self, edit app: App) {
 pub fn Book.follow(edit self, edit app: App) {
   claim is_untouched(app, old app)
 
-  is_cracked = app.history.now.reaction.status is :cracked
-  place = if is_cracked { app.id().next() } else { app.id() }
-  is_urgent = app.slate != @seen.slate or @place != place
-  if @place != place { (@place, @is_place_saved) = (place, false) }
-  if app.history.moves != @seen.moves or app.slate != @seen.slate {
-    had_won = replace(edit @has_won, is_cracked)
-    @seen = app.record(@seen.played_at)
-
-    // Discarding a run isn't playing, so it can't displace one that another game has played since.
-    if @seen.has_begun() { @seen.played_at = now() }
-    if is_cracked { return @enter_win(edit app, @seen) }
-
-    // Going back to the marble from breakfast neither begins a run nor discards one.
-    is_still_waiting =
-      had_won and not @seen.has_begun() and @backlog.waiting_win(app.id()) is not none
-    if not is_still_waiting { @backlog.add_run(app.id(), @seen) }
+  is_new_place = @note_place(app)
+  change = @note_run(app)
+  if change is :won {
+    @save_win(edit app, @seen)
+  } else if change is :stars or is_new_place {
+    @save(edit app, brief_wait)
   }
-
-  if is_urgent { @save(edit app, brief_wait) }
 }
 
-fn Book.enter_win(edit self, edit app: App, win: Record) {
+fn is_won(app: App) -> Bool { app.history.now.reaction.status is :cracked }
+
+// Returns whether her place has changed. Once the egg has cracked, it's the next machine.
+fn Book.note_place(edit self, app: App) -> Bool {
+  place = if is_won(app) { app.id().next() } else { app.id() }
+  if @place == place { return false }
+  (@place, @is_place_saved) = (place, false)
+  true
+}
+
+// The most important thing that has changed in the open machine's run.
+type Change = nothing | moves | stars | won
+
+// Puts a run that has changed in the backlog, unless it's a win, which is left to `save_win`.
+fn Book.note_run(edit self, app: App) -> Change {
+  has_same_stars = app.slate == @seen.slate
+  if has_same_stars and app.history.moves == @seen.moves { return :nothing }
+  was_waiting = @is_seen_won and @backlog.waiting_win(app.id()) is not none
+  (@seen, @is_seen_won) = (app.record(@seen.played_at), is_won(app))
+
+  // Discarding a run isn't playing, so it can't displace one that another game has played since.
+  if @seen.has_begun() { @seen.played_at = now() }
+  if is_won(app) { return :won }
+
+  // Going back to the marble from a win that's waiting neither begins a run nor discards one.
+  if @seen.has_begun() or not was_waiting { @backlog.add_run(app.id(), @seen) }
+  if has_same_stars { :moves } else { :stars }
+}
+
+// Enters a win, saves it at once, and finds out how it compares with the best.
+fn Book.save_win(edit self, edit app: App, win: Record) {
   id = app.id()
-  is_new =
+  is_new_best =
     @find(id, :best, win.stages).record.map(best => win.score().beats(best.score())) else true
-  @backlog.add_win(id, win, is_new_best: is_new)
+  @backlog.add_win(id, win, is_new_best)
   @save(edit app, last_wait)
 
   // Another game may have got a better one in first.
   @verdict = match @find(id, :best, win.stages) {
     Found { record: some(best), unreadable: none } => {
-      if is_new and best == win { :new_best } else { :stands(best.score()) }
+      if is_new_best and best == win { :new_best } else { :stands(best.score()) }
     }
     else => :unknown
   }
