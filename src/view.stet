@@ -1,18 +1,16 @@
 // What the screen shows, and what each key does.
 import extra/term_ui as ui
-import extra/tui { Key, Run, Style }
+import extra/tui { Key, Run }
 import ./app { App, Leaving, is_taken_over }
 import ./book { Book, Verdict, brief_wait, is_untouched, last_wait }
 import ./controls
-import ./forecast { Forecast }
 import ./help
 import ./hud
 import ./layout { Direction }
 import ./page { Page }
-import ./palette { danger, faint, good, hook_style, plain, run, star_style, strong }
+import ./palette { danger, good, plain, run, star_style }
 import ./report { Report }
-import ./scene
-import ./words
+import ./screen
 
 // A screen of 24 rows shows three floors.
 const floors_to_scroll = 2
@@ -58,7 +56,7 @@ pub fn show(edit app: App, edit book: Book) {
   if edit book.page is some(page) {
     draw_page(edit page, book.is_failing)
   } else {
-    draw(app, book.is_failing)
+    screen.draw(app, book.is_failing)
   }
 
   respond(edit app, edit book, ui.elapsed())
@@ -128,86 +126,6 @@ fn respond(edit app: App, edit book: Book, now: Duration) {
       }
     }
     :served => breakfast(edit app, edit book)
-  }
-}
-
-fn draw(app: App, is_not_saved: Bool) {
-  game = app.game()
-  forecast = Forecast.new(game)
-  is_playing = app.phase is :playing
-  line([
-    title(is_not_saved),
-    run("{app.day.title()}'s breakfast", plain),
-    run("   seed {app.seed}   tick {app.shown_tick()}", faint),
-    run("   {app.slate.text()}", star_style),
-  ])
-  line(hud.overview(game, forecast))
-  ui.canvas((edit frame) => scene.draw(edit frame, game, app.focus()))
-  line(hud.next_faults(game, forecast))
-  line(if is_playing { hud.hands(game) + hud.offers(game) } else { hud.hands(game) })
-  line([message(app, forecast)])
-  line(hud.keys(key_help(app)))
-}
-
-// With a long seed, the top line has no room for both.
-fn title(is_not_saved: Bool) -> Run {
-  if is_not_saved { run("Not saved          ", danger) } else { run("Ahead of the Egg   ", strong) }
-}
-
-// On a wide screen the lines stay with the building, which is in the middle.
-fn line(take runs: List<Run>) {
-  ui.canvas(height: :fixed(1), (edit frame) => {
-    frame.put_row(max((frame.columns - scene.building_width) / 2, 0), 0, runs)
-  })
-}
-
-fn message(app: App, forecast: Forecast) -> Run {
-  game = app.game()
-  if app.notice is some(notice) {
-    run(notice, danger)
-  } else if app.hint() is some(advice) {
-    run("Hint: {advice}", hook_style)
-  } else if game.reaction.status is :jammed {
-    run("Jammed! {words.jam(game)}", danger)
-  } else if game.reaction.status is :cracked {
-    run("Crack! The egg is in the pan.", good)
-  } else if app.phase is :replay(_) {
-    run("▶ Replay, from the marble on", strong)
-  } else if app.refusal is some(reason) {
-    run(words.refusal(reason, game), Style { color: :yellow })
-  } else if app.can_stand_back() {
-    run("Every link is sound. Press Enter to stand back and watch.", good)
-  } else {
-    run(words.stage_here(game, forecast), plain)
-  }
-}
-
-fn key_help(app: App) -> List<(Str, Str)> {
-  match app.phase {
-    :playing if app.game().is_running() => {
-      [
-        ("←↑↓→", "walk"),
-        ("Space", "take/fit"),
-        (".", "wait"),
-        ("u", "rewind"),
-        ("h", "hint"),
-        ("[ ]", "look"),
-        ("b", "book"),
-        ("?", "help"),
-      ]
-    }
-    :playing => [
-      ("u", "rewind"),
-      ("h", "hint"),
-      ("r", "start again"),
-      ("n", "new machine"),
-      ("p", "replay"),
-      ("b", "book"),
-      ("q", "quit"),
-    ]
-    :cracked => [("Enter", "skip"), ("q", "quit")]
-    :replay(_) => [("c", "take over"), ("Enter", "skip"), ("q", "quit")]
-    :served => []
   }
 }
 
@@ -299,8 +217,8 @@ fn verdict(outcome: Verdict) -> Run {
 }
 
 fn draw_page(edit page: Page, is_not_saved: Bool) {
-  if page.replay is some(best) { return draw(best, is_not_saved) }
-  line([title(is_not_saved), run("The breakfast book", plain)])
+  if page.replay is some(best) { return screen.draw(best, is_not_saved) }
+  screen.line([screen.title(is_not_saved), run("The breakfast book", plain)])
   ui.panel("", () => {
     if page.rows.is_empty() { ui.label("It has no run and no best yet.") }
     chosen = ui.list("machines", page.rows.size, page.selected, at => {
@@ -310,8 +228,13 @@ fn draw_page(edit page: Page, is_not_saved: Bool) {
     page.select(chosen)
   })
 
-  line([run(page.remark else page.notice, danger)])
-  line(hud.keys([("↑↓", "choose"), ("Enter", "open"), ("p", "replay its best"), ("Esc", "close")]))
+  screen.line([run(page.remark else page.notice, danger)])
+  screen.line(hud.keys([
+    ("↑↓", "choose"),
+    ("Enter", "open"),
+    ("p", "replay its best"),
+    ("Esc", "close"),
+  ]))
 }
 
 fn page_keys(edit app: App, edit book: Book, now: Duration) {
