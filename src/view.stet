@@ -1,24 +1,22 @@
 // What the screen shows, and what each key does.
 import extra/term_ui as ui
-import extra/tui { Key, Run }
+import extra/tui { Run }
 import ./app { App, Leaving, is_taken_over }
 import ./book { Book, Verdict, brief_wait, is_untouched, last_wait }
 import ./controls
 import ./help
 import ./hud
+import ./keyboard { is_typed }
 import ./layout { Direction }
 import ./page { Page }
 import ./palette { danger, good, plain, run, star_style }
+import ./replay
 import ./report { Report }
 import ./screen
+import ./take_over { on_screen }
 
 // A screen of 24 rows shows three floors.
 const floors_to_scroll = 2
-
-const replay_tick = 160ms
-
-// How long the marble and the egg stay on the screen, at the ends of a replay.
-const pause = 1200ms
 
 // Saving after every key would slow a held one down. A kill mustn't lose more than a second.
 const save_period = 500ms
@@ -117,73 +115,9 @@ fn respond(edit app: App, edit book: Book, now: Duration) {
   match app.phase {
     :playing | :served if book.page is not none => page_keys(edit app, edit book, now)
     :playing => playing_keys(edit app, edit book)
-    :cracked => if ui.after("cracked", pause) or ui.is_pressed(:enter) { app.start_replay() }
-    :replay(tick) => {
-      if wants_to_take_over(edit app, now) {
-        ask_to_take_over(edit app, edit book)
-      } else {
-        run_replay(edit app, tick, now)
-      }
-    }
+    :cracked => if ui.after("cracked", replay.pause) or ui.is_pressed(:enter) { app.start_replay() }
+    :replay(_) => if replay.drive(edit app, now) { take_over.ask(edit app, edit book) }
     :served => breakfast(edit app, edit book)
-  }
-}
-
-fn run_replay(edit app: App, tick: Size, now: Duration) {
-  claim app.history == old app.history and app.question == old app.question
-  claim if old app.phase is :replay(from) and app.phase is :replay(to) {
-    to == from or to == from + 1
-  }
-
-  is_at_an_end = tick == 0 or tick == app.history.tick()
-  is_due = if is_at_an_end {
-    ui.after("hold {tick}", pause)
-  } else {
-    ui.every("replay", replay_tick)
-  }
-
-  if is_due {
-    app.advance_replay()
-    app.stepped_at = now
-  }
-
-  if ui.is_pressed(:enter) or ui.is_pressed(:escape) { app.end_replay() }
-}
-
-fn wants_to_take_over(edit replayed: App, now: Duration) -> Bool {
-  claim is_typed('c') returned true or (not result and identical(replayed, old replayed))
-
-  if not is_typed('c') { return false }
-  replayed.undo_unseen_step(now)
-  replayed.can_take_over()
-}
-
-// The machine that's drawn, which is a best's own while the page replays one.
-fn on_screen(app: App, book: Book) -> read App {
-  if book.page is some(page) and page.replay is some(best) { best } else { app }
-}
-
-fn ask_to_take_over(edit app: App, edit book: Book) {
-  claim if old on_screen(app, book).can_take_over() and app.history != old app.history {
-    is_taken_over(app, old on_screen(app, book), old on_screen(app, book).shown_tick())
-  }
-
-  if book.would_discard_a_run(app, on_screen(app, book)) {
-    app.question = :take_over
-  } else {
-    take_over(edit app, edit book)
-  }
-}
-
-fn take_over(edit app: App, edit book: Book) {
-  claim if old on_screen(app, book).can_take_over() {
-    is_taken_over(app, old on_screen(app, book), old on_screen(app, book).shown_tick())
-  }
-
-  if book.page.take()?.replay is some(best) {
-    book.take_over(edit app, best)
-  } else {
-    app.take_over()
   }
 }
 
@@ -247,13 +181,12 @@ fn page_keys(edit app: App, edit book: Book, now: Duration) {
   claim app.history == old app.history or Book.turn_to called or Book.take_over called
 
   var page = book.page.take() else return
-  if edit page.replay is some(best) and best.phase is :replay(tick) {
-    if wants_to_take_over(edit best, now) {
+  if edit page.replay is some(best) {
+    if replay.drive(edit best, now) {
       book.page = page
-      return ask_to_take_over(edit app, edit book)
+      return take_over.ask(edit app, edit book)
     }
 
-    run_replay(edit best, tick, now)
     if best.phase is not :replay(_) { page.replay = none }
   } else if ui.is_pressed(:escape) {
     return
@@ -324,21 +257,13 @@ fn leave(edit app: App, edit book: Book, leaving: Leaving) {
       if app.is_mid_run() { app.restart() }
       book.turn_to(edit app, app.id().another())
     }
-    :take_over => take_over(edit app, edit book)
+    :take_over => take_over.carry_out(edit app, edit book)
   }
-}
-
-table walking_keys(direction: Direction) -> (Key, Char) {
-  :left  => (:left, 'a')
-  :right => (:right, 'd')
-  :up    => (:up, 'w')
-  :down  => (:down, 's')
 }
 
 fn playing_keys(edit app: App, edit book: Book) {
   for direction in Direction.all {
-    (arrow, letter) = walking_keys(direction)
-    if ui.is_pressed(arrow) or is_typed(letter) { app.play(:walk(direction)) }
+    if keyboard.is_walking(direction) { app.play(:walk(direction)) }
   }
 
   if is_typed(' ') and controls.natural_move(app.game()) is some(move) { app.play(move) }
@@ -358,5 +283,3 @@ fn playing_keys(edit app: App, edit book: Book) {
   if is_typed('p') { app.start_replay() }
   if ui.is_pressed(:enter) { app.stand_back() }
 }
-
-fn is_typed(char: Char) -> Bool { ui.is_pressed(:char(char)) }

@@ -1,6 +1,7 @@
 // A Session runs the view with no terminal.
 import system { FakeDisk }
 import ./game { Game, Move }
+import ./replay { pause, replay_tick }
 import ./samples { missing_skittle, needs_detour, puzzle_of }
 import ./score { Score, Slate }
 import ./week { Day, MachineId, Seed }
