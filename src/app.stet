@@ -16,8 +16,8 @@ pub type Phase =
   | replay(Size)  // It's showing this tick.
   | served
 
-// What she's asked to confirm in the middle of a run, since these keys are close to the others.
-pub type Leaving = quit | restart | another_machine | take_over
+// What she's asked to confirm, since it could cost her a run.
+pub type Question = quit | restart | another_machine | take_over
 
 pub type App {
   pub readonly day: Day,
@@ -28,7 +28,7 @@ pub type App {
   pub readonly phase: Phase = :playing,
   pub stepped_at: Duration? = none,  // The time of the frame in which the replay last moved on.
   pub is_reading_help: Bool = false,
-  pub question: Leaving? = none,
+  pub question: Question? = none,
   pub readonly looking_at: Size? = none,  // The floor that the player has scrolled to.
   plan: Plan,                             // The latest way that's known to save this machine.
   is_hinting: Bool = false,

@@ -1,17 +1,15 @@
 // What the screen shows, and what each key does.
 import extra/term_ui as ui
-import extra/tui { Run }
-import ./app { App, Leaving, is_taken_over }
-import ./book { Book, Verdict, brief_wait, is_untouched, last_wait }
+import ./app { App, is_taken_over }
+import ./book { Book, brief_wait, is_untouched, last_wait }
 import ./controls
-import ./help
+import ./dialogs
 import ./hud
 import ./keyboard { is_typed }
 import ./layout { Direction }
 import ./page { Page }
-import ./palette { danger, good, plain, run, star_style }
+import ./palette { danger, plain, run }
 import ./replay
-import ./report { Report }
 import ./screen
 import ./take_over { on_screen }
 
@@ -109,44 +107,15 @@ fn respond(edit app: App, edit book: Book, now: Duration) {
     app.history == old app.history or Book.turn_to called or Book.take_over called
   }
 
-  if app.is_reading_help { return show_help(edit app, edit book) }
-  if app.question is some(leaving) { return confirm(edit app, edit book, leaving) }
-  if is_typed('q') { quit(edit app, edit book) }
+  if app.is_reading_help { return dialogs.show_help(edit app, edit book) }
+  if app.question is some(question) { return dialogs.confirm(edit app, edit book, question) }
+  if is_typed('q') { dialogs.quit(edit app, edit book) }
   match app.phase {
     :playing | :served if book.page is not none => page_keys(edit app, edit book, now)
     :playing => playing_keys(edit app, edit book)
     :cracked => if ui.after("cracked", replay.pause) or ui.is_pressed(:enter) { app.start_replay() }
     :replay(_) => if replay.drive(edit app, now) { take_over.ask(edit app, edit book) }
-    :served => breakfast(edit app, edit book)
-  }
-}
-
-fn breakfast(edit app: App, edit book: Book) {
-  ui.dialog("served", "Breakfast is served", width: :fixed(58), () => {
-    for row in report.fried_egg() { ui.styled_text(row, wraps: false, align: :center) }
-    ui.label("")
-    for text in Report.new(app.history).lines() { ui.label(text, align: :center) }
-    ui.label("")
-    ui.label(app.score().text(), style: star_style, align: :center)
-    ui.styled_text([verdict(book.verdict)], align: :center)
-    ui.label("")
-    next = app.day.next()?.title() else "A new week"
-    keys =
-      hud.keys([("n", next), ("p", "replay"), ("r", "play again"), ("b", "book"), ("q", "quit")])
-    ui.styled_text(keys, align: :center)
-    if is_typed('n') { book.turn_to(edit app, app.id().next()) }
-    if is_typed('p') { app.start_replay() }
-    if is_typed('r') { app.restart() }
-    if is_typed('b') { book.open_page() }
-    if is_typed('q') { quit(edit app, edit book) }
-  })
-}
-
-fn verdict(outcome: Verdict) -> Run {
-  match outcome {
-    :new_best => run("New best!", good)
-    :stands(best) => run("The best stands: {best.text()}", plain)
-    :unknown => run("The book can't read the best.", danger)
+    :served => dialogs.breakfast(edit app, edit book)
   }
 }
 
@@ -207,60 +176,6 @@ fn page_keys(edit app: App, edit book: Book, now: Duration) {
   book.page = page
 }
 
-fn show_help(edit app: App, edit book: Book) {
-  ui.dialog("help", "Ahead of the Egg", width: :fixed(help.width), () => {
-    for row in help.page() { ui.styled_text(row, wraps: false) }
-    if ui.is_pressed(:enter) or ui.is_pressed(:escape) or is_typed(' ') or is_typed('?') {
-      app.is_reading_help = false
-    }
-
-    if is_typed('q') {
-      app.is_reading_help = false
-      quit(edit app, edit book)
-    }
-  })
-}
-
-fn quit(edit app: App, edit book: Book) {
-  claim before ui.quit() { Book.save called }
-
-  book.save(edit app, last_wait)
-  if book.would_lose_a_run(app) { app.question = :quit } else { ui.quit() }
-}
-
-fn ask(edit app: App, edit book: Book, leaving: Leaving) {
-  if app.is_mid_run() { app.question = leaving } else { leave(edit app, edit book, leaving) }
-}
-
-table question_for(leaving: Leaving) -> Str {
-  :quit            => "Quit, and give up on this egg?"
-  :restart         => "Start this machine again?"
-  :another_machine => "Give up on this machine, and try another?"
-  :take_over       => "Discard this machine's unfinished run?"
-}
-
-fn confirm(edit app: App, edit book: Book, leaving: Leaving) {
-  ui.dialog("confirm", question_for(leaving), () => {
-    ui.styled_text(hud.keys([("y", "yes"), ("n", "no")]), align: :center)
-    if is_typed('n') or ui.is_pressed(:escape) { app.question = none }
-    if is_typed('y') { leave(edit app, edit book, leaving) }
-  })
-}
-
-fn leave(edit app: App, edit book: Book, leaving: Leaving) {
-  app.question = none
-  match leaving {
-    :quit => ui.quit()
-    :restart => app.restart()
-    :another_machine => {
-      // Only a run that she was asked about is discarded.
-      if app.is_mid_run() { app.restart() }
-      book.turn_to(edit app, app.id().another())
-    }
-    :take_over => take_over.carry_out(edit app, edit book)
-  }
-}
-
 fn playing_keys(edit app: App, edit book: Book) {
   for direction in Direction.all {
     if keyboard.is_walking(direction) { app.play(:walk(direction)) }
@@ -278,8 +193,11 @@ fn playing_keys(edit app: App, edit book: Book) {
   if is_typed('?') { app.is_reading_help = true }
   if is_typed('b') { book.open_page() }
   if is_typed('u') or ui.is_pressed(:backspace) { app.rewind() }
-  if is_typed('r') { ask(edit app, edit book, :restart) }
-  if is_typed('n') { ask(edit app, edit book, :another_machine) }
+  if is_typed('r') { dialogs.ask_if_mid_run(edit app, edit book, :restart) }
+  if is_typed('n') {
+    dialogs.ask_if_mid_run(edit app, edit book, :another_machine)
+  }
+
   if is_typed('p') { app.start_replay() }
   if ui.is_pressed(:enter) { app.stand_back() }
 }

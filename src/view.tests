@@ -1,5 +1,6 @@
 // A Session runs the view with no terminal.
 import system { FakeDisk }
+import extra/tui
 import ./game { Game, Move }
 import ./replay { pause, replay_tick }
 import ./samples { missing_skittle, needs_detour, puzzle_of }
