@@ -106,6 +106,8 @@ pub fn Book.open_page(edit self) {
   @page = Page { rows, notice }
 }
 
+pub fn Book.close_page(edit self) { @page = none }
+
 // The machine's best, at the start of its replay. It's none if there isn't one that can be read.
 pub fn Book.replay_of_best(self, id: MachineId) -> App? {
   fresh = App.new(id.day, id.seed)

@@ -25,6 +25,7 @@ pub fn carry_out(edit app: App, edit book: Book) {
     is_taken_over(app, old on_screen(app, book), old on_screen(app, book).shown_tick())
   }
 
+  // This closes the book's page, if that's where the replay is.
   if book.page.take()?.replay is some(best) {
     book.take_over(edit app, best)
   } else {

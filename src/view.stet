@@ -1,20 +1,14 @@
-// What the screen shows, and what each key does.
+// One pass of the interface: it draws a screen, hands any key to whatever is in front, and saves.
 import extra/term_ui as ui
 import ./app { App, is_taken_over }
 import ./book { Book, brief_wait, is_untouched, last_wait }
-import ./controls
 import ./dialogs
-import ./hud
 import ./keyboard { is_typed }
-import ./layout { Direction }
-import ./page { Page }
-import ./palette { danger, plain, run }
+import ./page_view
+import ./playing
 import ./replay
 import ./screen
 import ./take_over { on_screen }
-
-// A screen of 24 rows shows three floors.
-const floors_to_scroll = 2
 
 // Saving after every key would slow a held one down. A kill mustn't lose more than a second.
 const save_period = 500ms
@@ -50,7 +44,7 @@ pub fn show(edit app: App, edit book: Book) {
   }
 
   if edit book.page is some(page) {
-    draw_page(edit page, book.is_failing)
+    page_view.draw(edit page, book.is_failing)
   } else {
     screen.draw(app, book.is_failing)
   }
@@ -111,93 +105,10 @@ fn respond(edit app: App, edit book: Book, now: Duration) {
   if app.question is some(question) { return dialogs.confirm(edit app, edit book, question) }
   if is_typed('q') { dialogs.quit(edit app, edit book) }
   match app.phase {
-    :playing | :served if book.page is not none => page_keys(edit app, edit book, now)
-    :playing => playing_keys(edit app, edit book)
+    :playing | :served if book.page is not none => page_view.respond(edit app, edit book, now)
+    :playing => playing.respond(edit app, edit book)
     :cracked => if ui.after("cracked", replay.pause) or ui.is_pressed(:enter) { app.start_replay() }
     :replay(_) => if replay.drive(edit app, now) { take_over.ask(edit app, edit book) }
     :served => dialogs.breakfast(edit app, edit book)
   }
-}
-
-fn draw_page(edit page: Page, is_not_saved: Bool) {
-  if page.replay is some(best) { return screen.draw(best, is_not_saved) }
-  screen.line([screen.title(is_not_saved), run("The breakfast book", plain)])
-  ui.panel("", () => {
-    if page.rows.is_empty() { ui.label("It has no run and no best yet.") }
-    chosen = ui.list("machines", page.rows.size, page.selected, at => {
-      ui.styled_text(page.rows[at].line(), wraps: false)
-    })
-
-    page.select(chosen)
-  })
-
-  screen.line([run(page.remark else page.notice, danger)])
-  screen.line(hud.keys([
-    ("↑↓", "choose"),
-    ("Enter", "open"),
-    ("p", "replay its best"),
-    ("Esc", "close"),
-  ]))
-}
-
-fn page_keys(edit app: App, edit book: Book, now: Duration) {
-  claim if old book.page?.replay is some(best)
-      and best.phase is :replay(_)
-      and app.history != old app.history {
-    is_taken_over(app, best, best.drawn_tick(now))
-  }
-
-  claim app.history == old app.history or Book.turn_to called or Book.take_over called
-
-  var page = book.page.take() else return
-  if edit page.replay is some(best) {
-    if replay.drive(edit best, now) {
-      book.page = page
-      return take_over.ask(edit app, edit book)
-    }
-
-    if best.phase is not :replay(_) { page.replay = none }
-  } else if ui.is_pressed(:escape) {
-    return
-  } else if page.rows.get(page.selected) is some(row) {
-    if ui.is_pressed(:enter) { return book.turn_to(edit app, row.id) }
-    if is_typed('p') {
-      page.replay = book.replay_of_best(row.id)
-      page.remark = if page.replay is not none {
-        none
-      } else if row.best is none and not row.is_best_unreadable {
-        "That machine has no best yet."
-      } else {
-        "The book can't read that best."
-      }
-    }
-  }
-
-  book.page = page
-}
-
-fn playing_keys(edit app: App, edit book: Book) {
-  for direction in Direction.all {
-    if keyboard.is_walking(direction) { app.play(:walk(direction)) }
-  }
-
-  if is_typed(' ') and controls.natural_move(app.game()) is some(move) { app.play(move) }
-  if is_typed('1') { app.play(controls.hand_move(app.game(), :first)) }
-  if is_typed('2') { app.play(controls.hand_move(app.game(), :second)) }
-  if is_typed('t') { app.play(:scavenge) }
-  if is_typed('g') { app.play(:pick_up) }
-  if is_typed('.') { app.play(:wait) }
-  if is_typed('[') or ui.is_pressed(:page_up) { app.look(-floors_to_scroll) }
-  if is_typed(']') or ui.is_pressed(:page_down) { app.look(floors_to_scroll) }
-  if is_typed('h') { app.ask_for_hint() }
-  if is_typed('?') { app.is_reading_help = true }
-  if is_typed('b') { book.open_page() }
-  if is_typed('u') or ui.is_pressed(:backspace) { app.rewind() }
-  if is_typed('r') { dialogs.ask_if_mid_run(edit app, edit book, :restart) }
-  if is_typed('n') {
-    dialogs.ask_if_mid_run(edit app, edit book, :another_machine)
-  }
-
-  if is_typed('p') { app.start_replay() }
-  if ui.is_pressed(:enter) { app.stand_back() }
 }

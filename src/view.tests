@@ -1,7 +1,10 @@
 // A Session runs the view with no terminal.
 import system { FakeDisk }
 import extra/tui
+import extra/tui
 import ./game { Game, Move }
+import ./layout { Direction }
+import ./palette { danger, run }
 import ./replay { pause, replay_tick }
 import ./samples { missing_skittle, needs_detour, puzzle_of }
 import ./score { Score, Slate }
