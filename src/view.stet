@@ -16,11 +16,8 @@ const save_period = 500ms
 // This runs again after every key or timer, so it changes the run only inside a handler. The book
 // then follows each change once.
 pub fn show(edit app: App, edit book: Book) {
-  // While a run is replayed, no timer and no key but c changes it, or moves the replay on by more
-  // than a tick. The only question that they can open is whether to quit.
-  claim if old app.phase is :replay(tick) and old app.question is none | some(:quit) {
-    is_still_watching(app, old app, tick) or is_typed('c') returned true
-  }
+  claim leaves_a_replay_alone(app, old app)
+  claim the_page_takes_no_time(app, old app, old book)
 
   // She takes over without a yes only if the book says that no other run would be discarded.
   claim before App.take_over(_) {
@@ -36,13 +33,6 @@ pub fn show(edit app: App, edit book: Book) {
     old app.question is some(:quit) or last Book.would_lose_a_run returned false
   }
 
-  // Nothing on the book's page moves her machine on, though Enter or c can open another run.
-  claim if old book.page is not none
-      and old app.question is none | some(:quit)
-      and old app.phase is :playing | :served {
-    app.history == old app.history or Book.turn_to called or Book.take_over called
-  }
-
   if edit book.page is some(page) {
     page_view.draw(edit page, book.is_failing)
   } else {
@@ -53,10 +43,31 @@ pub fn show(edit app: App, edit book: Book) {
   keep_saving(edit app, edit book)
 }
 
+// While a run is replayed, no timer and no key but c changes it, or moves the replay on by more
+// than a tick. The only question that they can open is whether to quit.
+spec fn leaves_a_replay_alone(app: App, before: App) -> Bool {
+  if before.phase is :replay(tick) and before.question is none | some(:quit) {
+    is_still_watching(app, before, tick) or is_typed('c') returned true
+  } else {
+    true
+  }
+}
+
 spec fn is_still_watching(app: App, before: App, tick: Int) -> Bool {
   app.history == before.history
     and app.question is none | some(:quit)
     and if app.phase is :replay(shown) { shown == tick or shown == tick + 1 } else { true }
+}
+
+// Nothing on the book's page moves her machine on, though Enter or c can open another run.
+spec fn the_page_takes_no_time(app: App, before: App, book: Book) -> Bool {
+  if book.page is not none
+      and before.question is none | some(:quit)
+      and before.phase is :playing | :served {
+    app.history == before.history or Book.turn_to called or Book.take_over called
+  } else {
+    true
+  }
 }
 
 // Whether a replay is on the screen, with no question open but one that it can ask.
@@ -90,16 +101,9 @@ fn respond(edit app: App, edit book: Book, now: Duration) {
     is_taken_over(app, old on_screen(app, book), old on_screen(app, book).drawn_tick(now))
   }
 
-  // The claims of `show` rest on these two.
-  claim if old app.phase is :replay(tick) and old app.question is none | some(:quit) {
-    is_still_watching(app, old app, tick) or is_typed('c') returned true
-  }
-
-  claim if old book.page is not none
-      and old app.question is none | some(:quit)
-      and old app.phase is :playing | :served {
-    app.history == old app.history or Book.turn_to called or Book.take_over called
-  }
+  // The same claims of `show` can't be proved without these.
+  claim leaves_a_replay_alone(app, old app)
+  claim the_page_takes_no_time(app, old app, old book)
 
   if app.is_reading_help { return dialogs.show_help(edit app, edit book) }
   if app.question is some(question) { return dialogs.confirm(edit app, edit book, question) }
