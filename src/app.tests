@@ -1,18 +1,18 @@
 // These tests follow the hints by their words, as a player does.
 import ./controls
 import ./game { Hand }
+import ./layout { Direction }
 import ./routes { Routes }
-import ./samples { move_of }
 
 fn number_after(hint: Str, word: Str) -> Int? {
   (try hint.cut_text("{word} ").1).cut(' ').0.to_int()
 }
 
-table letter_for(arrow: Char) -> Char? {
-  '←'  => '<'
-  '→'  => '>'
-  '↑'  => '^'
-  '↓'  => 'v'
+table direction_of(arrow: Char) -> Direction? {
+  '←'  => :left
+  '→'  => :right
+  '↑'  => :up
+  '↓'  => :down
   else => none
 }
 
@@ -27,8 +27,8 @@ fn App.last_move_of(self, hint: Str) -> Move {
 
 // Does one errand, which must go by a shortest walk, and fit no part that's wrong.
 fn App.follow(edit self, hint: Str) {
-  (from, path) = (@game().spot, hint.char_list().filter_map(letter_for))
-  for letter in path { @play(move_of(letter)) }
+  (from, path) = (@game().spot, hint.char_list().filter_map(direction_of))
+  for direction in path { @play(:walk(direction)) }
   expect path.size == Routes.new(@game().stages).distance(from, @game().spot)
   for _ in 0..(number_after(hint, "wait") else 0) { @play(:wait) }
   move = @last_move_of(hint)

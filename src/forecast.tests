@@ -3,6 +3,7 @@ import ./machine { Stage, bolted, gap, hook }
 import ./reaction
 import ./samples {
   after, crowded_machines, every_filling, missing_skittle, needs_detour, two_fuses,
+  wait_until_stopped,
 }
 import ./week { Day }
 
@@ -113,13 +114,8 @@ test "so does each day's machine, after every move of its solution or a wrong pa
 }
 
 fn expect_as_forecast(take game: Game) {
-  var ticks = 0
   forecast = Forecast.new(game)
-  while game.is_running() {
-    game.play(:wait)
-    ticks += 1
-  }
-
+  ticks = wait_until_stopped(edit game)
   if forecast.faults.first() is some(fault) {
     stopped_at = game.reaction.front + 1
     expect game.reaction.status is :jammed and ticks == forecast.ticks_to_reach(stopped_at)

@@ -1,17 +1,14 @@
 import ./game { Game }
-import ./machine { Stage, bolted, gap }
-import ./samples { missing_skittle, move_of }
+import ./samples { history_after, missing_skittle, moves_of, saves_the_egg, useless_spares }
 import ./week { Day, Seed }
 
 fn first_advice(history: History, solution: Str) -> Text {
-  moves = solution.char_list().map(move_of)
+  moves = moves_of(solution)
   advice(history, replan(history, Plan.new(moves), moves)) else panic("a new plan has advice")
 }
 
 fn advice_after(letters: Str) -> Text {
-  var history = History.new(Game.new(missing_skittle()))
-  for letter in letters.chars { history.play(move_of(letter)) }
-  first_advice(history, ">....t>>>1")
+  first_advice(history_after(missing_skittle(), letters), ">....t>>>1")
 }
 
 test "it gives one errand at a time" {
@@ -31,15 +28,7 @@ test "if it's too late, it says how far to rewind" {
 }
 
 test "it never says to put a part down where the hand's key would fit it" {
-  stages: List<Stage> = [
-    Stage { ..bolted(:marble), spare: :boot },
-    Stage { ..bolted(:honey), spare: :mug },
-    Stage { ..bolted(:honey), spare: :skittle },
-    gap(:skittle),
-    bolted(:egg),
-  ]
-  var history = History.new(Game.new(stages))
-  for letter in "g>g>>".chars { history.play(move_of(letter)) }
+  history = history_after(useless_spares(), "g>g>>")
   expect first_advice(history, ">>g>1") == "go →, then put down the boot."
 }
 
@@ -51,23 +40,13 @@ test "after a wrong part is fitted, it says to take that out, if there's time" {
   expect advice(history, plan) == "take the ramp."
 }
 
-// Whether all of the moves can be made, and then the egg cracks.
-fn saves_the_egg(take game: Game, moves: [Move]) -> Bool {
-  for move in moves {
-    game.play(move) catch _ { return false }
-  }
-
-  while game.is_running() { game.play(:wait) }
-  game.reaction.status is :cracked
-}
-
 test "it never says to rewind after dawdling, if the rest of the solution would still work" {
   set_time_limit(120s)
   puzzle = week.make_puzzle(each(Day.tuesday, :thursday, :friday), each(3, 6))
   var history = History.new(Game.new(puzzle.stages)), tried = 0
   for tick, move in puzzle.solution {
     for letters in [".", "<>", ".."] {
-      dawdling = letters.char_list().map(move_of)
+      dawdling = moves_of(letters)
       if not saves_the_egg(history.now, dawdling + copy puzzle.solution[tick..]) { continue }
       var late = copy history
       for wasted in dawdling { late.play(wasted) }
@@ -98,6 +77,5 @@ test "after any blunders, following the plan saves the egg" (seed: Seed, blunder
     history.play(move)
   }
 
-  while history.now.is_running() { history.play(:wait) }
-  expect history.now.reaction.status is :cracked
+  expect saves_the_egg(history.now, [])
 }

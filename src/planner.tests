@@ -1,14 +1,12 @@
 import ./machine { Stage, bolted, gap }
-import ./samples { after, missing_skittle, needs_detour, two_fuses }
+import ./samples { after, missing_skittle, needs_detour, saves_the_egg, two_fuses, useless_spares }
 
 fn plan_for(game: Game, margin: Int = 0) -> List<Move>? {
   plan(game, Routes.new(game.stages), margin)
 }
 
-fn is_saved_by_plan(take game: Game) -> Bool {
-  for move in plan_for(game) else return false { game.play(move) }
-  while game.is_running() { game.play(:wait) }
-  game.reaction.status is :cracked
+fn is_saved_by_plan(game: Game) -> Bool {
+  plan_for(game) is some(moves) and saves_the_egg(game, moves)
 }
 
 test "it scavenges, fetches spares and hangs detours" {
@@ -41,12 +39,5 @@ test "it frees a hand to take out a wrong part, even if it needs all that she ho
 }
 
 test "it takes out a wrong part, and puts down a useless one" {
-  slow: List<Stage> = [
-    Stage { ..bolted(:marble), spare: :boot },
-    Stage { ..bolted(:honey), spare: :mug },
-    Stage { ..bolted(:honey), spare: :skittle },
-    gap(:skittle),
-    bolted(:egg),
-  ]
-  expect is_saved_by_plan(after(slow, each("g>>>1", "g>g", "g>g>>2")))
+  expect is_saved_by_plan(after(useless_spares(), each("g>>>1", "g>g", "g>g>>2")))
 }

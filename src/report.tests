@@ -1,12 +1,10 @@
-import ./game { Game }
 import ./machine { Stage }
-import ./samples { missing_skittle, move_of, needs_detour }
+import ./samples { after, history_after, missing_skittle, needs_detour, wait_until_stopped }
 
 fn report_of(stages: List<Stage>, letters: Str) -> Report {
-  var history = History.new(Game.new(stages))
-  for letter in letters.chars { history.play(move_of(letter)) }
-  while history.now.is_running() { history.play(:wait) }
-  Report.new(history)
+  var game = after(stages, letters)
+  waits = ".".repeat(wait_until_stopped(edit game))
+  Report.new(history_after(stages, letters + waits))
 }
 
 test "a repair at the last moment has no ticks to spare" {

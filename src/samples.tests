@@ -1,5 +1,6 @@
 // Small machines and moves that several modules' tests share.
 import ./game { Game, Move }
+import ./history { History }
 import ./machine { Stage, bolted, gap, hook }
 import ./parts { Part }
 import ./puzzle { Puzzle }
@@ -8,7 +9,7 @@ import ./score { Slate }
 
 // Each letter is a move: < > ^ v walk, t takes, g grabs from the floor, 1 and 2 fit, ! and @ drop,
 // and a dot waits.
-pub table move_of(letter: Char) -> Move {
+table move_of(letter: Char) -> Move {
   '<'  => :walk(:left)
   '>'  => :walk(:right)
   '^'  => :walk(:up)
@@ -22,10 +23,35 @@ pub table move_of(letter: Char) -> Move {
   else => :wait
 }
 
-pub fn after(stages: List<Stage>, letters: Str) -> Game {
-  var game = Game.new(stages)
-  for letter in letters.chars { game.play(move_of(letter)) }
-  game
+pub fn moves_of(letters: Str) -> List<Move> { letters.char_list().map(move_of) }
+
+pub fn history_after(stages: List<Stage>, letters: Str) -> History {
+  var history = History.new(Game.new(stages))
+  for move in moves_of(letters) { history.play(move) }
+  history
+}
+
+pub fn after(stages: List<Stage>, letters: Str) -> Game { history_after(stages, letters).now }
+
+// Returns how many ticks that took.
+pub fn wait_until_stopped(edit game: Game) -> Int {
+  var ticks = 0
+  while game.is_running() {
+    game.play(:wait)
+    ticks += 1
+  }
+
+  ticks
+}
+
+// Whether all of the moves can be made, and then the egg cracks.
+pub fn saves_the_egg(take game: Game, moves: [Move]) -> Bool {
+  for move in moves {
+    game.play(move) catch _ { return false }
+  }
+
+  _ = wait_until_stopped(edit game)
+  game.reaction.status is :cracked
 }
 
 // The first skittle has fired after 5 ticks, and the reaction comes to the gap after 10.
@@ -65,13 +91,24 @@ pub fn two_fuses() -> List<Stage> {
   ]
 }
 
+// She has time to fill her hands with two useless parts, which lie before the skittle.
+pub fn useless_spares() -> List<Stage> {
+  [
+    Stage { ..bolted(:marble), spare: :boot },
+    Stage { ..bolted(:honey), spare: :mug },
+    Stage { ..bolted(:honey), spare: :skittle },
+    gap(:skittle),
+    bolted(:egg),
+  ]
+}
+
 // "g>>1" saves it at tick 4, the reaction comes to the gap at 14, and the egg cracks at 19.
 pub fn time_to_spare() -> List<Stage> {
   [Stage { ..bolted(:marble), spare: :skittle }, bolted(:honey), gap(:skittle), bolted(:egg)]
 }
 
 pub fn record_of(stages: List<Stage>, letters: Str) -> Record {
-  Record { played_at: 0, slate: :clean, moves: letters.char_list().map(move_of), stages }
+  Record { played_at: 0, slate: :clean, moves: moves_of(letters), stages }
 }
 
 // A run of `time_to_spare` that cracks its egg.
@@ -116,5 +153,5 @@ pub fn puzzle_of(stages: List<Stage>, solution: Str) -> Puzzle {
     if stage.missing_part() is some(part) { Stage { ..stage, mount: :bolted, part } } else { stage }
   })
 
-  Puzzle.checked(whole, stages, solution.char_list().map(move_of)) else panic("it can't be played")
+  Puzzle.checked(whole, stages, moves_of(solution)) else panic("it can't be played")
 }

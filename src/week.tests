@@ -1,5 +1,6 @@
 import ./controls
 import ./reaction
+import ./samples { wait_until_stopped }
 
 // Plays the solution, and checks the rules from the outside at each tick.
 fn expect_solved(puzzle: Puzzle) {
@@ -10,7 +11,7 @@ fn expect_solved(puzzle: Puzzle) {
     expect inventory(game) == inventory(Game.new(puzzle.stages))
   }
 
-  while game.is_running() { game.play(:wait) }
+  _ = wait_until_stopped(edit game)
   expect game.reaction.status is :cracked and game.reaction.front == game.stages.size - 1
 }
 

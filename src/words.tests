@@ -1,6 +1,6 @@
 import ./controls
 import ./game { Hand }
-import ./samples { after, crowded_machines, missing_skittle, move_of, needs_detour, two_fuses }
+import ./samples { after, crowded_machines, missing_skittle, moves_of, needs_detour, two_fuses }
 import ./week { Day }
 
 fn said_at(game: Game) -> Text { stage_here(game, Forecast.new(game)) }
@@ -84,7 +84,7 @@ test "what a refusal tells her is true, all through a day's run" {
   puzzle = week.make_puzzle(each(Day.tuesday, :thursday, :saturday), each(1, 2))
   var game = Game.new(puzzle.stages)
   for move in puzzle.solution {
-    for letter in "<>^vtg12!@".chars { expect_true_advice(game, told(game, move_of(letter))) }
+    for tried in moves_of("<>^vtg12!@") { expect_true_advice(game, told(game, tried)) }
     game.play(move)
   }
 }
