@@ -7,6 +7,10 @@ import ./puzzle { Puzzle }
 import ./record { Record }
 import ./score { Slate }
 
+// On Monday's seed 1, these keys finish at ticks 35 and 36. After Enter, the egg cracks at 47.
+pub const win = "dd.....tddddsgaaa2a1aawddddtddssaa1"
+pub const slow_win = "dd.....tddddsgaaa2a1aawddddtddssaa.1"
+
 // Each letter is a move: < > ^ v walk, t takes, g grabs from the floor, 1 and 2 fit, ! and @ drop,
 // and a dot waits.
 table move_of(letter: Char) -> Move {

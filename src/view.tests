@@ -1,40 +1,14 @@
-// A Session runs the view with no terminal.
 import system { FakeDisk }
-import extra/tui
-import extra/tui
-import ./game { Game, Move }
+import ./game { Game }
 import ./layout { Direction }
 import ./palette { danger, run }
+import ./player { Player, key_for, monday, right, stars, winning_keys }
 import ./replay { pause, replay_tick }
-import ./samples { missing_skittle, needs_detour, puzzle_of }
+import ./samples { needs_detour, puzzle_of, slow_win, win }
 import ./score { Score, Slate }
-import ./week { Day, MachineId, Seed }
+import ./week { MachineId }
 
 with Fs, Disk, FileInfo, FileControl = FakeDisk.new()
-
-const right = "\x1b[C"
-
-// Unless a test gives her a book with a folder, nothing is saved, and so q asks.
-type Player { app: App, session: ui.Session, book: Book = Book.new(none) }
-
-// Her machine is saved by ">....t>>>1".
-fn Player.new() -> Player {
-  Player {
-    app: App.of(:monday, 1, puzzle_of(missing_skittle(), ">....t>>>1")),
-    session: ui.Session.new((80, 24)),
-  }
-}
-
-fn Player.frame(edit self) -> tui.Frame {
-  @session.render((edit provider) => with ui.View = edit provider { show(edit @app, edit @book) })
-}
-
-fn Player.screen(edit self) -> Text { @frame().text() }
-
-fn Player.press(edit self, keys: Str) -> Text {
-  @session.send_keys(keys)
-  @screen()
-}
 
 test "the arrows or the letters walk, and Space takes and fits" {
   var player = Player()
@@ -68,8 +42,7 @@ test "the lines say what's needed, what she holds and what Space would do" {
 }
 
 test "each of the next faults has its own countdown, and says which floor it's on" {
-  var player = Player()
-  player.app = App.new(:tuesday, 5)
+  var player = Player.on(:tuesday, 5)
   expect player.screen().contains("●skittle■ in 14   §trapdoor● in 21 ↓1   ●seesaw§ in 23 ↓1   +2")
 }
 
@@ -84,13 +57,6 @@ test "a jam is explained" {
   var player = Player()
   expect player.press(".".repeat(10))
     .contains("Jammed! The reaction died in the gap for the skittle.")
-}
-
-const winning_keys = "d.... ddd "
-
-fn Player.wait(edit self, time: Duration) -> Text {
-  @session.advance(time)
-  @screen()
 }
 
 test "a finished run is replayed tick by tick from marble to egg, and then served" {
@@ -108,18 +74,6 @@ test "a finished run is replayed tick by tick from marble to egg, and then serve
   }
 
   expect player.screen().contains("Breakfast is served") and player.screen().contains("1 repair")
-}
-
-table key_for(move: Move) -> Str {
-  :walk(:left)                    => "a"
-  :walk(:right)                   => "d"
-  :walk(:up)                      => "w"
-  :walk(:down)                    => "s"
-  :wait                           => "."
-  :scavenge                       => "t"
-  :pick_up                        => "g"
-  :fit(:first) or :drop(:first)   => "1"
-  :fit(:second) or :drop(:second) => "2"
 }
 
 // The screen as far as her hands. What follows offers keys, so it differs in a replay.
@@ -158,13 +112,6 @@ test "the largest machine takes a key a tick, and its replay draws each tick as 
   }
 
   expect screen.contains("Breakfast is served") and screen.contains("21 repairs")
-}
-
-// She has made this many of the moves that save Sunday's machine.
-fn Player.on_sunday(moves: Size) -> Player {
-  var app = App.new(:sunday, 553)
-  for move in copy app.puzzle.solution[..moves] { app.play(move) }
-  Player { app, session: ui.Session.new((80, 24)) }
 }
 
 test "late in a long run, only a move takes time, and leaving still asks first" {
@@ -271,8 +218,7 @@ test "the help page stops the game until it's closed" {
 }
 
 test "looking at other floors takes no time, and a move brings the view back" {
-  var player = Player()
-  player.app = App.new(:thursday, 1)
+  var player = Player.on(:thursday, 1)
   screen = player.press("]]]]")
   expect screen.contains("─egg─") and screen.contains("tick 0")
   expect not player.press("[[").contains("─egg─")
@@ -294,8 +240,7 @@ test "after a jam, a hint counts down the ticks to rewind" {
 }
 
 test "a hint never tells her to repeat a mistake that she has rewound" {
-  var player = Player()
-  player.app = App.new(:tuesday, 5)
+  var player = Player.on(:tuesday, 5)
   expect player.press("dddgdgdd2h").contains("Hint: take the tortoise.")
   expect not player.press("u").contains("Hint: fit the tortoise.")
   expect not player.press("h").contains("Hint: fit the tortoise.")
@@ -304,8 +249,7 @@ test "a hint never tells her to repeat a mistake that she has rewound" {
 
 test "one wasted tick with time in hand doesn't make a hint give up" {
   set_time_limit(120s)
-  var player = Player()
-  player.app = App.new(:sunday, 3)
+  var player = Player.on(:sunday, 3)
   expect player.press(".h").contains("Hint: pick up the lighter.")
 }
 
@@ -327,8 +271,7 @@ test "the overview shows where a wanted part can be had" {
 }
 
 test "a wrong part doesn't change what's needed" {
-  var player = Player()
-  player.app = App.new(:tuesday, 5)
+  var player = Player.on(:tuesday, 5)
 
   // She fits the skittle in the gap for the trapdoor.
   expect player.press("dddgddsaa1").contains("§trapdoor● in 11   ●seesaw§ in 13   +2")
@@ -342,8 +285,6 @@ test "a wrong part on a hook has to come off, and once it has fired she has to r
   expect player.press("dgd1").contains("Needs  bare hook in 1   ●skittle■ in 5")
   expect player.press(".").contains("Needs  rewind! Jam in 2   ●skittle■ in 4")
 }
-
-fn stars(screen: Str) -> Int { screen.lines()[0].count("★") }
 
 test "a rewind costs a star and a hint two, and only starting afresh wins them back" {
   var player = Player()
@@ -414,8 +355,7 @@ test "the replay's line of keys and the help page name c" {
 }
 
 test "a best waits at the tick that was drawn, even if the next was due as she pressed c" {
-  var player = Player()
-  player.app = App.new(:monday, 1)
+  var player = Player.on(:monday, 1)
   for move in copy player.app.puzzle.solution { player.app.play(move) }
   _ = player.press("\r\rrdbp")
   tick = each(0, 1)
@@ -426,8 +366,6 @@ test "a best waits at the tick that was drawn, even if the next was due as she p
   expect player.press(second).contains("tick {tick} ")
   expect player.wait(pause).contains("tick {tick + 1} ")
 }
-
-fn Player.on(day: Day, seed: Seed) -> Player { Player { ..Player(), app: App.new(day, seed) } }
 
 // What follows "Needs", without the floors that the faults are on.
 fn needs(screen: Str) -> Text {
@@ -484,19 +422,6 @@ test "until it fires, she's still asked for the right part" {
   expect needs(player.press(".")).starts_with("rewind! Jam in 2")
 }
 
-const monday = MachineId { day: :monday, seed: 1 }
-
-// On Monday's seed 1, this finishes at tick 35.
-const win = "dd.....tddddsgaaa2a1aawddddtddssaa1"
-
-// Another start of the game, with the book that's on the disk. It saves nothing until it's drawn.
-fn Player.coming_back(id: MachineId = monday) -> Player {
-  var book = Book.new("book")
-  var app = book.begin(id, fresh: id)
-  app.is_reading_help = false
-  Player { ..Player(), app, book }
-}
-
 fn Player.start_afresh(edit self) {
   _ = @press(if @app.is_mid_run() { "ry" } else { "r" })
 }
@@ -520,7 +445,7 @@ test "while no best can be saved, her last win is kept until she begins a run or
     match doing {
       :win(slate, is_slow) => {
         player.start_afresh()
-        _ = player.press("{keys_for(slate)}{win[..34]}{if is_slow { "." } else { "" }}1\r\r")
+        _ = player.press("{keys_for(slate)}{if is_slow { slow_win } else { win }}\r\r")
         owed = Score { slate, finish: if is_slow { 36 } else { 35 } }
       }
       :start_afresh => {
