@@ -1,63 +1,16 @@
 // These tests play the real game on a simulated machine, whose book begins empty.
 import sim
-import extra/tui
 import server/scenarios {
-  HostProcess, becomes_true, main_host, read_file_bytes, remove_file, set_disk_fault, start_command,
-  wait, write_file,
+  becomes_true, main_host, read_file_bytes, remove_file, set_disk_fault, start_command, wait,
+  write_file,
 }
-import ./main
+import ./program {
+  best_file, breakfast, damage, down, escape, expect_whole_replay, folder, press, quit, rows,
+  run_file, saved, screen, skip_to_breakfast, start, top, watch, with_book,
+}
+import ./samples { slow_win, win }
 
 with scenarios
-
-const folder = "/state/ahead-of-the-egg"
-
-// On Monday's seed 1, these finish at ticks 35 and 36, and the egg cracks at 47.
-const win = "dd.....tddddsgaaa2a1aawddddtddssaa1\r"
-const slow = "dd.....tddddsgaaa2a1aawddddtddssaa.1\r"
-
-// The disk takes no time here, so that the screen is ready just after a key.
-fn with_book(setting: Str = "XDG_STATE_HOME=/state", scene: fn()) {
-  sim.set_max_delay(0ms)
-  scenarios.run(main.main, autostart: false, settings: [setting], scene)
-}
-
-fn screen(game: HostProcess) -> Text {
-  var pane = tui.Pane.new(80, 24, 0)
-  _ = pane.push(game.terminal_output().bytes)
-  pane.frame(0).text()
-}
-
-// Types the keys, and returns the screen long before a timer could save them.
-fn press(game: HostProcess, keys: Str) -> Text {
-  game.type_text(keys)
-  wait(70ms)
-  screen(game)
-}
-
-// Starts the game, and closes the help page if it's open.
-fn start(arguments: Str) -> HostProcess {
-  game = start_command(arguments, has_terminal: true)
-  if press(game, "").contains("Press Enter to play.") { _ = press(game, "\r") }
-  game
-}
-
-fn quit(game: HostProcess, keys: Str = "q") {
-  game.type_text(keys)
-  expect game.wait_for_exit(1s) == if keys.ends_with("\x03") { 130 } else { 0 }
-}
-
-// Such as "Monday's breakfast seed 1 tick 0 ★★★", which begins with "Not saved" if that's shown.
-fn top(shown: Str) -> Text {
-  shown.lines()[0].trim().trim_prefix("Ahead of the Egg").words().list().join(" ")
-}
-
-// The end of the top line that a machine opens with.
-fn saved(arguments: Str) -> Text {
-  game = start(arguments)
-  line = top(screen(game))
-  quit(game, "\x03")
-  "tick {line.cut_text("tick ").1 else panic("it shows no tick")}"
-}
 
 test "a run outlasts q, Ctrl-C and a signal, however soon they come" {
   with_book(() => {
@@ -174,50 +127,27 @@ test "a save that failed is tried again, and then q doesn't ask" {
   })
 }
 
-// Changes a record, and gives it a checksum that's right, so that only the rules can refuse it.
-fn damage(name: Str, change: fn(edit Record)) -> List<u8> {
-  contents = read_file_bytes("{folder}/{name}") else panic("it wasn't saved")
-  var record = Record.decode(contents) else panic("it's damaged already")
-  change(edit record)
-  write_file("{folder}/{name}", record.encode())
-  record.encode()
-}
-
 test "a run with a move that's refused is neither played nor overwritten" {
   with_book(() => {
     quit(start("monday 1"), "dd.....tq")
-    damaged = damage("monday-1.run", (edit record) => record.moves[0] = :walk(:left))
+    damaged = damage(run_file, (edit record) => record.moves[0] = :walk(:left))
     game = start("monday 1")
     expect screen(game).contains("The book can't read the saved run.")
     expect top(screen(game)).ends_with("tick 0 ★★★")
     expect press(game, "dq").contains("y yes") and top(screen(game)).starts_with("Not saved")
     quit(game, "y")
-    expect read_file_bytes("{folder}/monday-1.run") == damaged
+    expect read_file_bytes(run_file) == damaged
   })
 }
 
 test "damage that comes while she plays is reported and left alone" {
   with_book(() => {
     game = start("monday 1")
-    write_file("{folder}/monday-1.run", "toast")
+    write_file(run_file, "toast")
     expect press(game, "dh").contains("The book can't read the saved run.")
     quit(game, "\x03")
-    expect read_file_bytes("{folder}/monday-1.run") == copy "toast".bytes
+    expect read_file_bytes(run_file) == copy "toast".bytes
   })
-}
-
-// Plays the keys, skips the replay, and returns what breakfast says of the run and of the best.
-fn breakfast(game: HostProcess, keys: Str) -> Text {
-  lines = press(game, "{keys}\r").lines()
-  at = lines.find_where(line => line.contains("finish")) else panic("breakfast isn't served")
-  lines[at..at + 2].map(in_dialog).join(", ")
-}
-
-// Breakfast's dialog is 58 wide, in the middle of the screen.
-fn in_dialog(line: Str) -> Text {
-  var text = ""
-  for char in line.char_list()[12..68] { text.push_char(char) }
-  text.trim()
 }
 
 test "more stars beat an earlier finish, and a tie isn't new" {
@@ -225,7 +155,7 @@ test "more stars beat an earlier finish, and a tie isn't new" {
     game = start("monday 1")
     expect breakfast(game, "du{win}") == "★★ finish 35, New best!"
     expect breakfast(game, "rh{win}") == "★ finish 35, The best stands: ★★ finish 35"
-    expect breakfast(game, "r{slow}") == "★★★ finish 36, New best!"
+    expect breakfast(game, "r{slow_win}") == "★★★ finish 36, New best!"
     expect breakfast(game, "r{win}") == "★★★ finish 35, New best!"
     expect breakfast(game, "r{win}") == "★★★ finish 35, The best stands: ★★★ finish 35"
   })
@@ -234,12 +164,12 @@ test "more stars beat an earlier finish, and a tie isn't new" {
 test "a best is saved as the egg cracks, and outlasts a kill and any run that's discarded" {
   with_book(() => {
     game = start("monday 1")
-    expect press(game, win.replace("\r", ".".repeat(12))).contains("Crack!")
+    expect press(game, "{win}{".".repeat(12)}").contains("Crack!")
     game.signal(:kill)
     again = start("monday 1")
     expect top(screen(again)).ends_with("tick 0 ★★★")
     quit(again, "drydnyq")
-    expect breakfast(start("monday 1"), slow) == "★★★ finish 36, The best stands: ★★★ finish 35"
+    expect breakfast(start("monday 1"), slow_win) == "★★★ finish 36, The best stands: ★★★ finish 35"
   })
 }
 
@@ -248,18 +178,18 @@ test "a best that can't be saved stands meanwhile, and is saved from another mac
     game = start("monday 1")
     set_disk_fault(:full)
     expect breakfast(game, win) == "★★★ finish 35, New best!"
-    expect breakfast(game, "r{slow}") == "★★★ finish 36, The best stands: ★★★ finish 35"
+    expect breakfast(game, "r{slow_win}") == "★★★ finish 36, The best stands: ★★★ finish 35"
     expect top(press(game, "n")).starts_with("Not saved Tuesday")
     set_disk_fault(:ok)
     quit(game)
-    expect breakfast(start("monday 1"), slow) == "★★★ finish 36, The best stands: ★★★ finish 35"
+    expect breakfast(start("monday 1"), slow_win) == "★★★ finish 36, The best stands: ★★★ finish 35"
   })
 }
 
 test "a best that doesn't crack its egg is left alone, and runs are still saved" {
   with_book(() => {
-    quit(start("monday 1"), "{slow}q")
-    damaged = damage("monday-1.best", (edit record) => record.moves.truncate(46))
+    quit(start("monday 1"), "{slow_win}\rq")
+    damaged = damage(best_file, (edit record) => record.moves.truncate(46))
     game = start("monday 1")
     expect screen(game).contains("The book can't read the best.")
     expect breakfast(game, win) == "★★★ finish 35, The book can't read the best."
@@ -268,17 +198,17 @@ test "a best that doesn't crack its egg is left alone, and runs are still saved"
     quit(game, "dq")
     quit(start("monday 1"), "ryddq")
     expect saved("monday 1") == "tick 2 ★★★"
-    expect read_file_bytes("{folder}/monday-1.best") == damaged
+    expect read_file_bytes(best_file) == damaged
   })
 }
 
 test "a damaged run doesn't keep a best out of the book" {
   with_book(() => {
-    write_file("{folder}/monday-1.run", "toast")
+    write_file(run_file, "toast")
     game = start("monday 1")
     expect breakfast(game, win) == "★★★ finish 35, New best!"
     expect top(screen(game)).starts_with("Monday")
-    expect read_file_bytes("{folder}/monday-1.best") is not none
+    expect read_file_bytes(best_file) is not none
   })
 }
 
@@ -296,7 +226,7 @@ test "she comes back to her run, and after breakfast to the next day" {
     game = start("")
     expect top(screen(game)) == "Monday's breakfast seed 1 tick 8 ★★★"
     expect screen(game).contains("1 ●seesaw§")
-    _ = press(game, win[8..])
+    _ = press(game, "{win[8..]}\r")
     expect_whole_replay(game)
     expect becomes_true(2s, () => screen(game).contains("Breakfast is served"))
     expect screen(game).contains("★★★ finish 35") and screen(game).contains("New best!")
@@ -305,24 +235,14 @@ test "she comes back to her run, and after breakfast to the next day" {
   })
 }
 
-fn expect_whole_replay(game: HostProcess, stars: Str = "★★★") {
-  for tick in 0..=47 {
-    shown = "Monday's breakfast seed 1 tick {tick} {stars}"
-    expect top(screen(game)) == shown
-    if tick < 47 {
-      while top(press(game, "")) == shown {}
-    }
-  }
-}
-
 test "she comes back to the machine that was open, however she left it" {
   with_book(() => {
     quit(start("monday 2"), "dq")
     (arguments, keys, place) = each(
       ("tuesday 5", "", "Tuesday's breakfast seed 5"),
       ("monday 1", "n", "Monday's breakfast seed 2"),
-      ("monday 1", win, "Tuesday's breakfast seed 1"),
-      ("monday 1", "{win}\rr", "Monday's breakfast seed 1"),
+      ("monday 1", "{win}\r", "Tuesday's breakfast seed 1"),
+      ("monday 1", "{win}\r\rr", "Monday's breakfast seed 1"),
     )
     game = start(arguments)
     _ = press(game, keys)
@@ -372,24 +292,10 @@ test "without XDG_STATE_HOME, the book is under her home" {
   })
 }
 
-// The machines that the book's page shows.
-fn rows(shown: Str) -> List<Text> {
-  shown.lines()
-    .filter(line => line.contains("'s seed"))
-    .map(line => line.replace("│", "").words().list().join(" "))
-}
-
-fn escape(game: HostProcess) -> Text {
-  _ = press(game, "\x1b")
-  press(game, "")
-}
-
-const down = "\x1b[B"
-
 test "the page lists her machines, replays a best, and opens one without losing another" {
   with_book(() => {
     first = start("monday 1")
-    expect press(first, win).contains("Replay")
+    expect press(first, "{win}\r").contains("Replay")
     quit(first, "\x03")
     game = start("tuesday 5")
     listed: List<Text> = [
@@ -411,7 +317,7 @@ test "two games keep each other's machines and bests" {
   with_book(() => {
     (first, second) = (start("monday 1"), start("monday 1"))
     expect breakfast(first, win) == "★★★ finish 35, New best!"
-    expect breakfast(second, slow) == "★★★ finish 36, The best stands: ★★★ finish 35"
+    expect breakfast(second, slow_win) == "★★★ finish 36, The best stands: ★★★ finish 35"
     _ = press(second, "n.")
     for game in each([first, second], [second, first]) { quit(game) }
     expect rows(press(start(""), "b"))
@@ -421,10 +327,10 @@ test "two games keep each other's machines and bests" {
 
 test "a machine comes first once she plays it, even if she beats nothing, but not if she looks" {
   with_book(() => {
-    quit(start("monday 1"), "{win}q")
+    quit(start("monday 1"), "{win}\rq")
     quit(start("monday 2"), "dq")
     game = start("monday 1")
-    (keys, first) = each(("", "seed 2"), ("{slow}\r", "seed 1"), ("dry", "seed 1"))
+    (keys, first) = each(("", "seed 2"), ("{slow_win}\r\r", "seed 1"), ("dry", "seed 1"))
     listed = rows(press(game, "{keys}b"))
     expect listed.size == 2 and listed[0].contains(first)
   })
@@ -433,7 +339,7 @@ test "a machine comes first once she plays it, even if she beats nothing, but no
 test "no key or timer on the page touches her run, and Esc goes back to it" {
   with_book(() => {
     game = start("monday 1")
-    before = press(game, each("{win}\r", "{win}\rrdd", "{win}\rr{".".repeat(30)}"))
+    before = press(game, each("{win}\r\r", "{win}\r\rrdd", "{win}\r\rr{".".repeat(30)}"))
     for keys in ["b", "da.tg12 uhrn?b", "p", "da.uhrnb", "\r", "p"] {
       _ = press(game, keys)
       wait(2s)
@@ -463,10 +369,10 @@ test "an empty page has nothing to open, and q quits from it" {
 
 test "the page says what it can't read, and doesn't replay it" {
   with_book(() => {
-    quit(start("monday 1"), "{win}q")
-    write_file("{folder}/monday-2.best", read_file_bytes("{folder}/monday-1.best") else [])
-    _ = damage("monday-1.best", (edit record) => record.moves.truncate(46))
-    write_file("{folder}/monday-1.run", "toast")
+    quit(start("monday 1"), "{win}\rq")
+    write_file("{folder}/monday-2.best", read_file_bytes(best_file) else [])
+    _ = damage(best_file, (edit record) => record.moves.truncate(46))
+    write_file(run_file, "toast")
     game = start("tuesday 5")
     expect rows(press(game, "b"))[1] == "Monday's seed 1 best can't be read run can't be read"
 
@@ -478,12 +384,12 @@ test "the page says what it can't read, and doesn't replay it" {
 test "a run that isn't saved can be left and opened again, and q asks until it's safe" {
   with_book(() => {
     quit(start("tuesday 5"), "hq")
-    write_file("{folder}/monday-1.run", "toast")
+    write_file(run_file, "toast")
     game = start("monday 1")
     expect top(press(game, "ddb{down}\r")) == "Not saved Tuesday's breakfast seed 5 tick 0 ★"
     expect press(game, "q").contains("y yes")
     expect top(press(game, "nb\r")) == "Not saved Monday's breakfast seed 1 tick 2 ★★★"
-    remove_file("{folder}/monday-1.run")
+    remove_file(run_file)
     quit(game)
     expect saved("monday 1") == "tick 2 ★★★"
   })
@@ -491,8 +397,8 @@ test "a run that isn't saved can be left and opened again, and q asks until it's
 
 test "whatever fails as the egg cracks, nothing is damaged, and the best is no worse" {
   with_book(() => {
-    quit(start("monday 1"), "{slow}q")
-    quit(start("monday 1"), "{win.trim_suffix("\r")}q")
+    quit(start("monday 1"), "{slow_win}\rq")
+    quit(start("monday 1"), "{win}q")
     simulate(() => {
       game = start_command("monday 1", has_terminal: true)
       game.type_text("\r\x03")
@@ -512,8 +418,8 @@ test "whatever fails as the egg cracks, nothing is damaged, and the best is no w
 test "two games that crack their eggs at once leave the better best" {
   with_book(() => {
     (first, second) = (start("monday 1"), start("monday 1"))
-    _ = press(first, win.trim_suffix("\r"))
-    _ = press(second, slow.trim_suffix("\r"))
+    _ = press(first, win)
+    _ = press(second, slow_win)
     simulate(only: [], () => {
       sim.set_max_delay(10ms)
       for game in [first, second] { game.type_text("\rq") }
@@ -523,13 +429,6 @@ test "two games that crack their eggs at once leave the better best" {
     sim.set_max_delay(0ms)
     expect rows(press(start(""), "b")) == ["Monday's seed 1 ★★★ finish 35"]
   })
-}
-
-// Types keys that start a replay, and lets it run past the marble until it shows this tick.
-fn watch(game: HostProcess, keys: Str, until: Int) {
-  _ = press(game, keys)
-  wait(1200ms + 160ms * (until - 1))
-  expect top(screen(game)).contains("tick {until} ")
 }
 
 test "she takes over the replay of a jam, and the machine waits for her" {
@@ -550,21 +449,21 @@ test "she takes over an egg that she has just cracked, and its best stands" {
   set_time_limit(120s)
   with_book(() => {
     game = start("monday 1")
-    watch(game, slow, until: 34)
+    watch(game, "{slow_win}\r", until: 34)
     expect press(game, "c").contains("1 §trapdoor●")
     _ = press(game, "1\r")
     expect_whole_replay(game, stars: "★★")
-    expect breakfast(game, "") == "★★ finish 35, The best stands: ★★★ finish 36"
+    expect skip_to_breakfast(game) == "★★ finish 35, The best stands: ★★★ finish 36"
   })
 }
 
 test "c does nothing on a replay's last tick, and costs a star even on its first" {
   with_book(() => {
     game = start("monday 1")
-    watch(game, win, until: 47)
+    watch(game, "{win}\r", until: 47)
     last = screen(game)
     expect press(game, "c") == last
-    expect breakfast(game, "") == "★★★ finish 35, New best!"
+    expect skip_to_breakfast(game) == "★★★ finish 35, New best!"
     expect top(press(game, "pc")) == "Monday's breakfast seed 1 tick 0 ★★"
     expect top(press(game, "r")) == "Monday's breakfast seed 1 tick 0 ★★★"
   })
@@ -586,11 +485,11 @@ test "if a slow save holds the screen still, c takes the tick that she sees" {
 test "she takes over a best from the page, and her run on another machine is kept" {
   with_book(() => {
     game = start("monday 1")
-    expect breakfast(game, "du{slow}") == "★★ finish 36, New best!"
+    expect breakfast(game, "du{slow_win}") == "★★ finish 36, New best!"
     watch(game, "n.b{down}p", until: 34)
     shown = press(game, "c")
     expect top(shown) == "Monday's breakfast seed 1 tick 34 ★★" and shown.contains("←↑↓→ walk")
-    expect breakfast(game, "1\r") == "★★ finish 35, New best!"
+    expect breakfast(game, "1") == "★★ finish 35, New best!"
     expect rows(press(game, "b"))
       == ["Monday's seed 1 ★★ finish 35", "Tuesday's seed 1 no best yet unfinished at tick 1"]
   })
@@ -601,7 +500,7 @@ const discard = "Discard this machine's unfinished run?"
 test "c asks before it discards a run, the replay waits, and a no lets it go on" {
   with_book(() => {
     game = start("monday 1")
-    watch(game, "{win}\rrddbp", until: 8)
+    watch(game, "{win}\r\rrddbp", until: 8)
     asked = press(game, "c")
     expect asked.contains(discard) and top(asked).ends_with("tick 8 ★★★")
     wait(5s)
@@ -617,7 +516,7 @@ test "c asks before it discards a run, the replay waits, and a no lets it go on"
 test "a yes discards the run, and she comes back to the one that she took over" {
   with_book(() => {
     game = start("monday 1")
-    watch(game, "{win}\rrddbp", until: 8)
+    watch(game, "{win}\r\rrddbp", until: 8)
     _ = press(game, "c")
     wait(5s)
     shown = press(game, "y")
@@ -633,7 +532,7 @@ test "c asks about any run past tick 0, even one that's jammed, unsaved or not o
   with_book(() => {
     quit(start("tuesday 5"), "dq")
     game = start("monday 1")
-    _ = press(game, "{win}\r")
+    _ = press(game, "{win}\r\r")
     if each(false, true) { set_disk_fault(:full) }
     (keys, asks) = each(("", false), ("h", false), ("d", true), (".".repeat(30), true))
     expect top(press(game, "r{keys}b{down}\r")).contains("Tuesday")
@@ -645,14 +544,14 @@ test "c asks about any run past tick 0, even one that's jammed, unsaved or not o
 
 test "taking over a best that had a hint wins no star back" {
   with_book(() => {
-    expect top(press(start("monday 1"), "h{win}\rrbpc")) == "Monday's breakfast seed 1 tick 0 ★"
+    expect top(press(start("monday 1"), "h{win}\r\rrbpc")) == "Monday's breakfast seed 1 tick 0 ★"
   })
 }
 
 test "on the list, or on a best's last tick, c doesn't even ask" {
   with_book(() => {
     game = start("monday 1")
-    listed = press(game, "{win}\rrddb")
+    listed = press(game, "{win}\r\rrddb")
     expect press(game, "c") == listed
     watch(game, "p", until: 47)
     last = screen(game)
@@ -662,24 +561,24 @@ test "on the list, or on a best's last tick, c doesn't even ask" {
 
 test "taking over leaves a damaged run alone, and she plays on unsaved" {
   with_book(() => {
-    quit(start("monday 1"), "{win}q")
-    write_file("{folder}/monday-1.run", "toast")
+    quit(start("monday 1"), "{win}\rq")
+    write_file(run_file, "toast")
     game = start("tuesday 5")
     watch(game, "bp", until: 8)
     shown = press(game, "c")
     expect top(shown) == "Not saved Monday's breakfast seed 1 tick 8 ★★"
     expect shown.contains("The book can't read the saved run.")
     quit(game, "qy")
-    expect read_file_bytes("{folder}/monday-1.run") == copy "toast".bytes
+    expect read_file_bytes(run_file) == copy "toast".bytes
   })
 }
 
 test "c asks if the run's file can't be opened, since it may hold moves" {
   with_book(() => {
-    quit(start("monday 1"), "{win}\rrddq")
+    quit(start("monday 1"), "{win}\r\rrddq")
     game = start("tuesday 5")
     _ = press(game, "bp")
-    main_host().edit_disk(disk => { disk.denied = ["{folder}/monday-1.run"] })
+    main_host().edit_disk(disk => { disk.denied = [run_file] })
     expect press(game, "c").contains(discard)
   })
 }
@@ -687,7 +586,7 @@ test "c asks if the run's file can't be opened, since it may hold moves" {
 test "c asks about a run that another game saved during any replay" {
   with_book(() => {
     (first, second) = (start("monday 1"), start("monday 1"))
-    _ = press(first, each("{".".repeat(30)}p", win, "{win}\rbp"))
+    _ = press(first, each("{".".repeat(30)}p", "{win}\r", "{win}\r\rbp"))
     quit(second, "ddq")
     expect press(first, "c").contains(discard)
     (answer, kept) = each(("n", "tick 2 ★★★"), ("y", "tick 0 ★★"))
@@ -698,7 +597,7 @@ test "c asks about a run that another game saved during any replay" {
 
 test "whatever fails as she presses c, no run is discarded without her yes" {
   with_book(() => {
-    quit(start("monday 1"), "{win}\rrddq")
+    quit(start("monday 1"), "{win}\r\rrddq")
     simulate(() => {
       game = start_command("tuesday 5", has_terminal: true)
       game.type_text("bpc\x03")
@@ -709,14 +608,12 @@ test "whatever fails as she presses c, no run is discarded without her yes" {
   })
 }
 
-const best_file = "{folder}/monday-1.best"
-
 test "a win outlasts a damaged best, and Enter makes it the best once the damage has gone" {
   with_book(() => {
     is_damaged_first = each(false, true)
     if is_damaged_first { write_file(best_file, "toast") }
     game = start("monday 1")
-    game.type_text(win.trim_suffix("\r"))
+    game.type_text(win)
     if not is_damaged_first {
       wait(1s)
       write_file(best_file, "toast")
@@ -727,7 +624,7 @@ test "a win outlasts a damaged best, and Enter makes it the best once the damage
     remove_file(best_file)
     again = start("monday 1")
     expect top(screen(again)) == "Monday's breakfast seed 1 tick 46 ★★★"
-    expect breakfast(again, "\r") == "★★★ finish 35, New best!"
+    expect breakfast(again, "") == "★★★ finish 35, New best!"
     expect rows(press(again, "b")) == ["Monday's seed 1 ★★★ finish 35"]
   })
 }
@@ -735,10 +632,10 @@ test "a win outlasts a damaged best, and Enter makes it the best once the damage
 test "if the damage goes at breakfast, the win becomes the best and leaves no run" {
   with_book(() => {
     game = start("monday 1")
-    _ = press(game, win.trim_suffix("\r"))
+    _ = press(game, win)
     wait(1s)
     write_file(best_file, "toast")
-    _ = breakfast(game, "\r")
+    _ = breakfast(game, "")
     remove_file(best_file)
     wait(2s)
     quit(game)
@@ -763,11 +660,11 @@ test "neither c nor q asks about a win that's waiting, even if its run can't be 
     game = start("monday 1")
     match each(0..3) {
       0 => {}
-      1 => write_file("{folder}/monday-1.run", "toast")
+      1 => write_file(run_file, "toast")
       else => set_disk_fault(:full)
     }
 
-    _ = press(game, win)
+    _ = press(game, "{win}\r")
     if each(false, true) { return quit(game) }
     expect top(press(game, "c")).ends_with("tick 0 ★★")
   })
@@ -789,20 +686,20 @@ test "a run that's begun after a win is left alone when the damage goes, in eith
 test "h costs nothing when there's nothing left to repair" {
   with_book(() => {
     game = start("monday 1")
-    shown = press(game, win.replace("\r", "h"))
+    shown = press(game, "{win}h")
     expect shown.contains("Hint: there's nothing left to repair.")
     expect top(shown).ends_with("tick 35 ★★★")
     quit(game)
     again = start("monday 1")
     expect top(screen(again)).ends_with("tick 35 ★★★")
-    expect breakfast(again, "\r") == "★★★ finish 35, New best!"
+    expect breakfast(again, "") == "★★★ finish 35, New best!"
   })
 }
 
 test "nor does it bring advice if she rewinds, and the next h costs what it always does" {
   with_book(() => {
     game = start("monday 1")
-    rewound = press(game, win.replace("\r", "hu"))
+    rewound = press(game, "{win}hu")
     expect top(rewound).ends_with("tick 34 ★★") and not rewound.contains("Hint")
     hinted = press(game, "h")
     expect top(hinted).ends_with("tick 34 ★") and hinted.contains("Hint: fit the trapdoor.")
@@ -812,7 +709,7 @@ test "nor does it bring advice if she rewinds, and the next h costs what it alwa
 test "the page's message about one machine goes when she chooses another" {
   with_book(() => {
     game = start("monday 1")
-    expect press(game, "{win}\rn.bp").contains("That machine has no best yet.")
+    expect press(game, "{win}\r\rn.bp").contains("That machine has no best yet.")
     expect not press(game, down).contains("That machine")
     expect top(press(game, "\r")).starts_with("Monday")
   })
@@ -822,7 +719,7 @@ test "in mid-run q asks while the screen says Not saved, even if that's only a b
   with_book(() => {
     write_file(best_file, "toast")
     game = start("monday 1")
-    _ = press(game, "{win}\rrdd")
+    _ = press(game, "{win}\r\rrdd")
     wait(1s)
     expect saved("monday 1") == "tick 2 ★★★"
     expect top(screen(game)).starts_with("Not saved") and press(game, "q").contains("y yes")
@@ -831,7 +728,7 @@ test "in mid-run q asks while the screen says Not saved, even if that's only a b
 
 test "if the run and the best are both damaged, a win isn't saved, and q doesn't ask" {
   with_book(() => {
-    files = ["{folder}/monday-1.run", "{folder}/monday-1.best"]
+    files = [run_file, best_file]
     for file in files { write_file(file, "toast") }
     game = start("monday 1")
     expect screen(game).contains("The book can't read the saved run or the best.")
