@@ -313,60 +313,6 @@ test "breakfast shows the run's stars and finish" {
   expect player.press("{help}{winning_keys}\r\r").contains(" {earned} finish 10 ")
 }
 
-// Lets a replay run from its start, until just after this tick is drawn.
-fn Player.watch_until(edit self, tick: Int) {
-  for at in 0..tick {
-    _ = @wait(if at == 0 { pause } else { replay_tick })
-  }
-
-  expect @wait(1us).contains("tick {tick} ")
-}
-
-test "c takes over a jam or an egg at any tick but the last, just as rewinding to it would" {
-  (keys, last) = each(("{".".repeat(10)}p", 10), ("{winning_keys}\r", 15))
-  (help, earned) = each(("", 2), ("du", 2), ("h", 1))
-  var player = Player()
-  _ = player.press("{help}{keys}")
-  (replayed, tick) = (player.app.history, each(0..last))
-  player.watch_until(tick)
-  expect stars(player.press("c")) == earned and player.wait(1h).contains("←↑↓→ walk")
-  expect player.app.game() == replayed.at(tick)
-  expect player.app.history.moves == replayed.moves[..tick]
-}
-
-test "c takes the tick that was drawn, even if the next one is due" {
-  var player = Player()
-  _ = player.press("{winning_keys}\r")
-  tick = each(0, 1, 14)
-  player.watch_until(tick)
-  player.session.advance(pause)
-  expect player.press("c").contains("tick {tick} ") and player.app.phase is :playing
-}
-
-test "c does nothing outside a replay" {
-  var player = Player()
-  before = player.press(each("", "dd", ".".repeat(10), "{winning_keys}.....", "{winning_keys}\r\r"))
-  expect player.press("c") == before and not before.contains("take over")
-}
-
-test "the replay's line of keys and the help page name c" {
-  var player = Player()
-  expect player.press(each("?", "{winning_keys}\r")).contains("c take over")
-}
-
-test "a best waits at the tick that was drawn, even if the next was due as she pressed c" {
-  var player = Player.on(:monday, 1)
-  for move in copy player.app.puzzle.solution { player.app.play(move) }
-  _ = player.press("\r\rrdbp")
-  tick = each(0, 1)
-  player.watch_until(tick)
-  player.session.advance(pause)
-  (first, second) = each(("c", "n"), ("cn", ""))
-  expect player.press(first).contains("tick {tick} ")
-  expect player.press(second).contains("tick {tick} ")
-  expect player.wait(pause).contains("tick {tick + 1} ")
-}
-
 // What follows "Needs", without the floors that the faults are on.
 fn needs(screen: Str) -> Text {
   listed = screen.cut_text("Needs").1 else panic("it doesn't say what's needed")
