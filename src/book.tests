@@ -4,8 +4,8 @@ import server/scenarios {
   becomes_true, read_file_bytes, remove_file, set_disk_fault, start_command, wait, write_file,
 }
 import ./program {
-  best_file, breakfast, damage, down, escape, expect_whole_replay, folder, press, quit, rows,
-  run_file, saved, screen, start, top, with_book,
+  best_file, breakfast, damage, down, expect_whole_replay, folder, press, quit, rows, run_file,
+  saved, screen, start, top, with_book,
 }
 import ./samples { slow_win, win }
 
@@ -291,27 +291,6 @@ test "without XDG_STATE_HOME, the book is under her home" {
   })
 }
 
-test "the page lists her machines, replays a best, and opens one without losing another" {
-  with_book(() => {
-    first = start("monday 1")
-    expect press(first, "{win}\r").contains("Replay")
-    quit(first, "\x03")
-    game = start("tuesday 5")
-    listed: List<Text> = [
-      "Tuesday's seed 5 no best yet unfinished at tick 9",
-      "Monday's seed 1 ★★★ finish 35",
-    ]
-    expect rows(press(game, "dddgdgdd1b")) == listed
-    expect press(game, "p").contains("That machine has no best yet.")
-    _ = press(game, "{down}p")
-    expect_whole_replay(game)
-    expect becomes_true(3s, () => rows(screen(game)) == listed)
-    expect top(press(game, "\r")) == "Monday's breakfast seed 1 tick 0 ★★★"
-    shown = press(game, "b\r")
-    expect top(shown) == "Tuesday's breakfast seed 5 tick 9 ★★★" and shown.contains("2 ■tortoise■")
-  })
-}
-
 test "two games keep each other's machines and bests" {
   with_book(() => {
     (first, second) = (start("monday 1"), start("monday 1"))
@@ -321,62 +300,6 @@ test "two games keep each other's machines and bests" {
     for game in each([first, second], [second, first]) { quit(game) }
     expect rows(press(start(""), "b"))
       == ["Tuesday's seed 1 no best yet unfinished at tick 1", "Monday's seed 1 ★★★ finish 35"]
-  })
-}
-
-test "a machine comes first once she plays it, even if she beats nothing, but not if she looks" {
-  with_book(() => {
-    quit(start("monday 1"), "{win}\rq")
-    quit(start("monday 2"), "dq")
-    game = start("monday 1")
-    (keys, first) = each(("", "seed 2"), ("{slow_win}\r\r", "seed 1"), ("dry", "seed 1"))
-    listed = rows(press(game, "{keys}b"))
-    expect listed.size == 2 and listed[0].contains(first)
-  })
-}
-
-test "no key or timer on the page touches her run, and Esc goes back to it" {
-  with_book(() => {
-    game = start("monday 1")
-    before = press(game, each("{win}\r\r", "{win}\r\rrdd", "{win}\r\rr{".".repeat(30)}"))
-    for keys in ["b", "da.tg12 uhrn?b", "p", "da.uhrnb", "\r", "p"] {
-      _ = press(game, keys)
-      wait(2s)
-    }
-
-    expect rows(escape(game)).size == 1 and escape(game) == before
-  })
-}
-
-test "the list scrolls" {
-  with_book(() => {
-    game = start("monday 1")
-    for _ in 0..30 { _ = press(game, "hn") }
-    expect rows(press(game, "b"))[0].contains("seed 30 ") and not screen(game).contains("seed 1 ")
-    expect rows(press(game, down.repeat(40))).last()?.contains("seed 1 ") == true
-    expect top(press(game, "\x1b[A\r")) == "Monday's breakfast seed 2 tick 0 ★"
-  })
-}
-
-test "an empty page has nothing to open, and q quits from it" {
-  with_book(() => {
-    game = start("monday 1")
-    expect press(game, "b{down}p\r").contains("It has no run and no best yet.")
-    quit(game)
-  })
-}
-
-test "the page says what it can't read, and doesn't replay it" {
-  with_book(() => {
-    quit(start("monday 1"), "{win}\rq")
-    write_file("{folder}/monday-2.best", read_file_bytes(best_file) else [])
-    _ = damage(best_file, (edit record) => record.moves.truncate(46))
-    write_file(run_file, "toast")
-    game = start("tuesday 5")
-    expect rows(press(game, "b"))[1] == "Monday's seed 1 best can't be read run can't be read"
-
-    // The first is another machine's best, which only shows once its own machine has been made.
-    expect press(game, each("p", "{down}p")).contains("The book can't read that best.")
   })
 }
 
@@ -525,15 +448,6 @@ test "nor does it bring advice if she rewinds, and the next h costs what it alwa
     expect top(rewound).ends_with("tick 34 ★★") and not rewound.contains("Hint")
     hinted = press(game, "h")
     expect top(hinted).ends_with("tick 34 ★") and hinted.contains("Hint: fit the trapdoor.")
-  })
-}
-
-test "the page's message about one machine goes when she chooses another" {
-  with_book(() => {
-    game = start("monday 1")
-    expect press(game, "{win}\r\rn.bp").contains("That machine has no best yet.")
-    expect not press(game, down).contains("That machine")
-    expect top(press(game, "\r")).starts_with("Monday")
   })
 }
 

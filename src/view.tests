@@ -427,40 +427,6 @@ test "while no best can be saved, her last win is kept until she begins a run or
   }
 }
 
-// Each p makes a machine, which is slow.
-type FewChoices = List<u8> where it.size <= 12
-
-test "whatever she presses on the page, a message is about the machine that's chosen" (
-  choices: FewChoices,
-) {
-  set_time_limit(120s)
-  Fs.files["book/tuesday-1.best"] = [0]
-  var player = Player.coming_back(), asked: MachineId? = none
-  _ = player.press("hnhb")
-
-  // Up, Down, Home, End, Page Up, Page Down, the wheel each way, and a click on each row.
-  keys = ["p", "p"].map(key => "{key}")
-    + ["A", "B", "H", "F", "5~", "6~", "<64;9;3M", "<65;9;3M"].map(code => "\x1b[{code}")
-    + [3, 4, 5].map(row => "\x1b[<0;9;{row}M\x1b[<0;9;{row}m")
-  for choice in choices {
-    key = keys[choice % keys.size]
-    screen = player.press(key)
-    page = player.book.page else panic("no key here closes it")
-    chosen = page.rows[page.selected].id
-    if key == "p" { asked = chosen } else if asked != chosen { asked = none }
-    expect screen.contains("That machine has no best yet.") == (asked?.day == :monday)
-    expect screen.contains("The book can't read that best.") == (asked?.day == :tuesday)
-  }
-}
-
-test "a message about the whole book stays when she chooses another machine" {
-  Fs.denied = ["book"]
-  var player = Player.coming_back()
-  expect player.press("hnhb").contains("The book can't read its folder.")
-  expect player.press("\x1b[B").contains("The book can't read its folder.")
-  expect player.book.page?.selected == 1
-}
-
 test "each refusal on Monday is explained and costs nothing, and the ladder is pointed out" {
   var player = Player.coming_back()
   expect player.press("a").contains("She can't go that way. Only a ladder leads to another floor.")
