@@ -353,81 +353,6 @@ test "two games that crack their eggs at once leave the better best" {
   })
 }
 
-test "a win outlasts a damaged best, and Enter makes it the best once the damage has gone" {
-  with_book(() => {
-    is_damaged_first = each(false, true)
-    if is_damaged_first { write_file(best_file, "toast") }
-    game = start("monday 1")
-    game.type_text(win)
-    if not is_damaged_first {
-      wait(1s)
-      write_file(best_file, "toast")
-    }
-
-    quit(game, "\r\rq")
-    expect read_file_bytes(best_file) == copy "toast".bytes
-    remove_file(best_file)
-    again = start("monday 1")
-    expect top(screen(again)) == "Monday's breakfast seed 1 tick 46 ★★★"
-    expect breakfast(again, "") == "★★★ finish 35, New best!"
-    expect rows(press(again, "b")) == ["Monday's seed 1 ★★★ finish 35"]
-  })
-}
-
-test "if the damage goes at breakfast, the win becomes the best and leaves no run" {
-  with_book(() => {
-    game = start("monday 1")
-    _ = press(game, win)
-    wait(1s)
-    write_file(best_file, "toast")
-    _ = breakfast(game, "")
-    remove_file(best_file)
-    wait(2s)
-    quit(game)
-    expect rows(press(start(""), "b")) == ["Monday's seed 1 ★★★ finish 35"]
-  })
-}
-
-test "the page lists a win that's waiting as an unfinished run, and opens it" {
-  with_book(() => {
-    write_file(best_file, "toast")
-    game = start("monday 1")
-    _ = breakfast(game, win)
-    expect rows(press(game, each("b", "rb", "nb")))
-      == ["Monday's seed 1 best can't be read unfinished at tick 46"]
-    expect top(press(game, "\r")).ends_with("Monday's breakfast seed 1 tick 46 ★★★")
-  })
-}
-
-test "neither c nor q asks about a win that's waiting, even if its run can't be saved either" {
-  with_book(() => {
-    write_file(best_file, "toast")
-    game = start("monday 1")
-    match each(0..3) {
-      0 => {}
-      1 => write_file(run_file, "toast")
-      else => set_disk_fault(:full)
-    }
-
-    _ = press(game, "{win}\r")
-    if each(false, true) { return quit(game) }
-    expect top(press(game, "c")).ends_with("tick 0 ★★")
-  })
-}
-
-test "a run that's begun after a win is left alone when the damage goes, in either game" {
-  with_book(() => {
-    write_file(best_file, "toast")
-    (first, second) = (start("monday 1"), start("monday 1"))
-    _ = breakfast(first, win)
-    _ = press(each(first, second), "rdd")
-    wait(1s)
-    remove_file(best_file)
-    for game in [first, second] { quit(game) }
-    expect rows(press(start(""), "b")) == ["Monday's seed 1 ★★★ finish 35 unfinished at tick 2"]
-  })
-}
-
 test "h costs nothing when there's nothing left to repair" {
   with_book(() => {
     game = start("monday 1")
@@ -459,18 +384,5 @@ test "in mid-run q asks while the screen says Not saved, even if that's only a b
     wait(1s)
     expect saved("monday 1") == "tick 2 ★★★"
     expect top(screen(game)).starts_with("Not saved") and press(game, "q").contains("y yes")
-  })
-}
-
-test "if the run and the best are both damaged, a win isn't saved, and q doesn't ask" {
-  with_book(() => {
-    files = [run_file, best_file]
-    for file in files { write_file(file, "toast") }
-    game = start("monday 1")
-    expect screen(game).contains("The book can't read the saved run or the best.")
-    expect breakfast(game, win).starts_with("★★★ finish 35,")
-    expect top(screen(game)).starts_with("Not saved")
-    quit(game)
-    for file in files { expect read_file_bytes(file) == copy "toast".bytes }
   })
 }

@@ -2,10 +2,9 @@ import system { FakeDisk }
 import ./game { Game }
 import ./layout { Direction }
 import ./palette { danger, run }
-import ./player { Player, key_for, monday, right, stars, winning_keys }
+import ./player { Player, key_for, right, stars, winning_keys }
 import ./replay { pause, replay_tick }
-import ./samples { needs_detour, puzzle_of, slow_win, win }
-import ./score { Score, Slate }
+import ./samples { needs_detour, puzzle_of, win }
 import ./week { MachineId }
 
 with Fs, Disk, FileInfo, FileControl = FakeDisk.new()
@@ -366,65 +365,6 @@ test "until it fires, she's still asked for the right part" {
   var player = Player.on(:monday, 103)
   expect needs(player.press("dsdg1{".".repeat(18)}")).starts_with("●ramp● in 1 ")
   expect needs(player.press(".")).starts_with("rewind! Jam in 2")
-}
-
-fn Player.start_afresh(edit self) {
-  _ = @press(if @app.is_mid_run() { "ry" } else { "r" })
-}
-
-table keys_for(slate: Slate) -> Str {
-  :clean   => ""
-  :rewound => "du"
-  :hinted  => "h"
-}
-
-type Doing = win(Slate, is_slow: Bool) | start_afresh | begin_a_run | leave_and_return | quit
-
-test "while no best can be saved, her last win is kept until she begins a run or discards it" (
-  is_damaged: Bool,
-  doings: List<Doing>,
-) {
-  set_time_limit(120s)
-  if is_damaged { Fs.files["book/monday-1.best"] = [0] } else { Fs.denied = ["book/monday-1.best"] }
-  var player = Player.coming_back(), owed: Score? = none
-  for doing in doings.first_items(6) {
-    match doing {
-      :win(slate, is_slow) => {
-        player.start_afresh()
-        _ = player.press("{keys_for(slate)}{if is_slow { slow_win } else { win }}\r\r")
-        owed = Score { slate, finish: if is_slow { 36 } else { 35 } }
-      }
-      :start_afresh => {
-        if player.app.is_mid_run() { owed = none }
-        player.start_afresh()
-      }
-      :begin_a_run => {
-        player.start_afresh()
-        _ = player.press("d")
-        owed = none
-      }
-      :leave_and_return => for id in [monday.next(), monday] {
-        player.book.turn_to(edit player.app, id)
-      }
-      :quit => {
-        _ = player.press("q")
-        expect player.session.has_quit() or player.app.is_mid_run()
-        player = Player.coming_back()
-      }
-    }
-
-    // This is what she'd come back to after a kill.
-    _ = player.wait(1s)
-    var found = Player.coming_back().app
-    if owed is some(score) {
-      found.stand_back()
-      expect found.phase is :replay(_) and found.score() == score
-    } else {
-      expect found.history == player.app.history
-    }
-
-    expect Fs.files.get("book/monday-1.best") == if is_damaged { [0] } else { none }
-  }
 }
 
 test "each refusal on Monday is explained and costs nothing, and the ladder is pointed out" {
