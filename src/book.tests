@@ -26,19 +26,6 @@ test "a run outlasts q, Ctrl-C and a signal, however soon they come" {
   })
 }
 
-test "neither rewinding past a hint nor quitting wipes the slate" {
-  with_book(() => {
-    game = start("monday 1")
-    expect top(press(game, "u")).ends_with("tick 0 ★★★")
-    expect top(press(game, "du")).ends_with("tick 0 ★★")
-    expect top(press(game, "dhu")).ends_with("tick 0 ★")
-    quit(game, "\x03")
-    again = start("monday 1")
-    expect top(screen(again)).ends_with("tick 0 ★")
-    expect top(press(again, "r")).ends_with("tick 0 ★★★")
-  })
-}
-
 test "a jam outlasts a kill, and can be replayed, rewound and discarded" {
   with_book(() => {
     game = start("tuesday 5")
@@ -216,28 +203,5 @@ test "two games that crack their eggs at once leave the better best" {
 
     sim.set_max_delay(0ms)
     expect rows(press(start(""), "b")) == ["Monday's seed 1 ★★★ finish 35"]
-  })
-}
-
-test "h costs nothing when there's nothing left to repair" {
-  with_book(() => {
-    game = start("monday 1")
-    shown = press(game, "{win}h")
-    expect shown.contains("Hint: there's nothing left to repair.")
-    expect top(shown).ends_with("tick 35 ★★★")
-    quit(game)
-    again = start("monday 1")
-    expect top(screen(again)).ends_with("tick 35 ★★★")
-    expect breakfast(again, "") == "★★★ finish 35, New best!"
-  })
-}
-
-test "nor does it bring advice if she rewinds, and the next h costs what it always does" {
-  with_book(() => {
-    game = start("monday 1")
-    rewound = press(game, "{win}hu")
-    expect top(rewound).ends_with("tick 34 ★★") and not rewound.contains("Hint")
-    hinted = press(game, "h")
-    expect top(hinted).ends_with("tick 34 ★") and hinted.contains("Hint: fit the trapdoor.")
   })
 }

@@ -1,4 +1,5 @@
 import ./game { Game }
+import ./player { Player }
 import ./samples { history_after, missing_skittle, moves_of, saves_the_egg, useless_spares }
 import ./week { Day, Seed }
 
@@ -78,4 +79,34 @@ test "after any blunders, following the plan saves the egg" (seed: Seed, blunder
   }
 
   expect saves_the_egg(history.now, [])
+}
+
+// ## Hints on the screen
+
+test "a hint stays up while she follows it, and goes when she doesn't" {
+  var player = Player()
+  expect player.press("h").contains("Hint: go →, wait 4 ticks, then take the skittle.")
+  expect player.press("d..").contains("Hint: wait 2 ticks, then take the skittle.")
+  expect not player.press("d").contains("Hint")
+}
+
+test "after a jam, a hint counts down the ticks to rewind" {
+  var player = Player()
+  expect player.press("{".".repeat(10)}h").contains("Hint: rewind 6 ticks")
+  expect player.press("uuuuu").contains("Hint: rewind 1 tick ")
+  expect player.press("u").contains("Hint: go →, then take the skittle.")
+}
+
+test "a hint never tells her to repeat a mistake that she has rewound" {
+  var player = Player.on(:tuesday, 5)
+  expect player.press("dddgdgdd2h").contains("Hint: take the tortoise.")
+  expect not player.press("u").contains("Hint: fit the tortoise.")
+  expect not player.press("h").contains("Hint: fit the tortoise.")
+  expect player.screen().contains("Hint: ")
+}
+
+test "one wasted tick with time in hand doesn't make a hint give up" {
+  set_time_limit(120s)
+  var player = Player.on(:sunday, 3)
+  expect player.press(".h").contains("Hint: pick up the lighter.")
 }

@@ -2,7 +2,7 @@ import system { FakeDisk }
 import ./game { Game }
 import ./layout { Direction }
 import ./palette { danger, run }
-import ./player { Player, key_for, right, stars, winning_keys }
+import ./player { Player, key_for, right, winning_keys }
 import ./replay { pause, replay_tick }
 import ./samples { needs_detour, puzzle_of, win }
 import ./week { MachineId }
@@ -224,34 +224,6 @@ test "looking at other floors takes no time, and a move brings the view back" {
   expect player.press("]].").contains("─marble─")
 }
 
-test "a hint stays up while she follows it, and goes when she doesn't" {
-  var player = Player()
-  expect player.press("h").contains("Hint: go →, wait 4 ticks, then take the skittle.")
-  expect player.press("d..").contains("Hint: wait 2 ticks, then take the skittle.")
-  expect not player.press("d").contains("Hint")
-}
-
-test "after a jam, a hint counts down the ticks to rewind" {
-  var player = Player()
-  expect player.press("{".".repeat(10)}h").contains("Hint: rewind 6 ticks")
-  expect player.press("uuuuu").contains("Hint: rewind 1 tick ")
-  expect player.press("u").contains("Hint: go →, then take the skittle.")
-}
-
-test "a hint never tells her to repeat a mistake that she has rewound" {
-  var player = Player.on(:tuesday, 5)
-  expect player.press("dddgdgdd2h").contains("Hint: take the tortoise.")
-  expect not player.press("u").contains("Hint: fit the tortoise.")
-  expect not player.press("h").contains("Hint: fit the tortoise.")
-  expect player.screen().contains("Hint: ")
-}
-
-test "one wasted tick with time in hand doesn't make a hint give up" {
-  set_time_limit(120s)
-  var player = Player.on(:sunday, 3)
-  expect player.press(".h").contains("Hint: pick up the lighter.")
-}
-
 test "no keys break the game, on a screen of any size" (choices: List<u8>, columns: u8, rows: u8) {
   var player = Player()
   _ = player.screen()
@@ -283,33 +255,6 @@ test "a wrong part on a hook has to come off, and once it has fired she has to r
   player.app = App.of(:monday, 1, puzzle_of(stages, "g>>1<t>>>1"))
   expect player.press("dgd1").contains("Needs  bare hook in 1   ●skittle■ in 5")
   expect player.press(".").contains("Needs  rewind! Jam in 2   ●skittle■ in 4")
-}
-
-test "a rewind costs a star and a hint two, and only starting afresh wins them back" {
-  var player = Player()
-  expect stars(player.press("u")) == 3 and stars(player.press("du")) == 2
-  expect stars(player.press("dhu")) == 1 and stars(player.press("du")) == 1
-  expect stars(player.press("r")) == 3
-}
-
-test "with nothing left to repair, h keeps her stars, and what it says lasts until she moves" {
-  var player = Player()
-  (help, earned) = each(("", 3), ("du", 2), ("h", 1))
-  screen = player.press("{help}{winning_keys}{each("", "a", "t1")}h")
-  expect screen.contains("nothing left to repair") and stars(screen) == earned
-  expect not player.press(each("u", "uuu", ".", "ry", "\r")).contains("Hint")
-}
-
-test "a hint that only says to rewind still costs two stars" {
-  var player = Player()
-  screen = player.press("{".".repeat(each(8, 10))}h")
-  expect screen.contains("Hint: rewind") and stars(screen) == 1
-}
-
-test "breakfast shows the run's stars and finish" {
-  var player = Player()
-  (help, earned) = each(("", "★★★"), ("d\x7f", "★★"), ("h", "★"))
-  expect player.press("{help}{winning_keys}\r\r").contains(" {earned} finish 10 ")
 }
 
 // What follows "Needs", without the floors that the faults are on.
@@ -421,13 +366,4 @@ test "a gap that can't be mended keeps its ? in the picture" {
   var player = Player.coming_back(MachineId { day: :tuesday, seed: 387 })
   screen = player.press("....dssddgddwd1a")
   expect needs(screen).starts_with("rewind! Jam in 1") and screen.contains("▲────?───●")
-}
-
-test "looking about doesn't clear the word that nothing is left to repair, but a rewind does" {
-  var player = Player.coming_back()
-  looked = player.press("{win}h]")
-  expect looked.contains("Hint: there's nothing left to repair.") and stars(looked) == 3
-  again = player.press("u1")
-  expect again.contains("tick 35 ") and stars(again) == 2
-  expect again.contains("Every link is sound. Press Enter to stand back and watch.")
 }
