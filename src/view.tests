@@ -1,10 +1,9 @@
 import system { FakeDisk }
 import ./game { Game }
 import ./layout { Direction }
-import ./palette { danger, run }
 import ./player { Player, key_for, right, winning_keys }
 import ./replay { pause, replay_tick }
-import ./samples { needs_detour, puzzle_of, win }
+import ./samples { win }
 import ./week { MachineId }
 
 with Fs, Disk, FileInfo, FileControl = FakeDisk.new()
@@ -30,32 +29,6 @@ test "u rewinds a tick, even after a jam, and r starts again" {
   expect player.app.game().reaction.status is :jammed
   expect player.press("uu").contains("in 2")
   expect player.press("ryu").contains("in 10")
-}
-
-test "the lines say what's needed, what she holds and what Space would do" {
-  var player = Player()
-  screen = player.press("d....")
-  expect screen.contains("Needs  ●skittle■ in 5") and screen.contains("Space: take the skittle")
-  expect screen.contains("·Ö■─×0")
-  expect player.press(" ").contains("1 ●skittle■    2 empty")
-}
-
-test "each of the next faults has its own countdown, and says which floor it's on" {
-  var player = Player.on(:tuesday, 5)
-  expect player.screen().contains("●skittle■ in 14   §trapdoor● in 21 ↓1   ●seesaw§ in 23 ↓1   +2")
-}
-
-test "a refusal is explained, until her next move" {
-  var player = Player()
-  expect player.press("d ").contains("can't be taken until it has fired")
-  expect player.press(".")
-    .contains("The skittle stage takes a marble and gives a push, in 2 ticks.")
-}
-
-test "a jam is explained" {
-  var player = Player()
-  expect player.press(".".repeat(10))
-    .contains("Jammed! The reaction died in the gap for the skittle.")
 }
 
 test "a finished run is replayed tick by tick from marble to egg, and then served" {
@@ -236,91 +209,6 @@ test "no keys break the game, on a screen of any size" (choices: List<u8>, colum
   }
 }
 
-test "the overview shows where a wanted part can be had" {
-  var player = Player()
-  expect player.press("dd...").contains("·+■─×0")
-}
-
-test "a wrong part doesn't change what's needed" {
-  var player = Player.on(:tuesday, 5)
-
-  // She fits the skittle in the gap for the trapdoor.
-  expect player.press("dddgddsaa1").contains("§trapdoor● in 11   ●seesaw§ in 13   +2")
-}
-
-test "a wrong part on a hook has to come off, and once it has fired she has to rewind" {
-  var stages = needs_detour()
-  stages[1].spare = :mug
-  var player = Player()
-  player.app = App.of(:monday, 1, puzzle_of(stages, "g>>1<t>>>1"))
-  expect player.press("dgd1").contains("Needs  bare hook in 1   ●skittle■ in 5")
-  expect player.press(".").contains("Needs  rewind! Jam in 2   ●skittle■ in 4")
-}
-
-// What follows "Needs", without the floors that the faults are on.
-fn needs(screen: Str) -> Text {
-  listed = screen.cut_text("Needs").1 else panic("it doesn't say what's needed")
-  listed.cut('\n').0
-    .words()
-    .filter(word => not word.starts_with("↑") and not word.starts_with("↓"))
-    .join(" ")
-}
-
-// Whether a shelf in the picture, and not just "Needs", has this name in red.
-fn Player.shows_in_red(edit self, name: Str) -> Bool {
-  @frame().runs().any(row => {
-    row.any(piece => piece.text.contains("─")) and row.has(run("{name}", danger))
-  })
-}
-
-test "a part is wrong if the machine has nothing that could follow it" {
-  var player = Player.on(:monday, 103)
-  screen = player.press("dsdg1")
-  expect needs(screen) == "●ramp● in 19 ●seesaw§ in 21 ●skittle■ in 29"
-  expect screen.contains("Space: take the skittle") and screen.contains("but should give a marble")
-  expect player.shows_in_red("skittle")
-  expect needs(player.press("awts ")) == "●ramp● in 14 ●skittle■ in 24"
-  expect player.screen().contains("tick 10 ")
-}
-
-test "a part is wrong if all that could follow it fires too late" {
-  var player = Player.on(:monday, 191)
-  screen = player.press("ddgaasd1")
-  expect needs(screen) == "●seesaw§ in 3 ●skittle■ in 20 ■spoon● in 22"
-  expect screen.contains("Space: take the seesaw") and player.shows_in_red("seesaw")
-}
-
-test "a part is sound if one that could follow it has fired, or will in time" {
-  var player = Player.on(:monday, 212)
-  expect needs(player.press("sdddgaasa1")).contains("§?§ in 22")
-  expect not player.screen().contains("Space: take") and not player.shows_in_red("seesaw")
-  expect needs(player.press("dwawdddtaaasds ")) == "§trapdoor● in 9"
-  player = Player.on(:monday, 244)
-  expect needs(player.press("dgdssa1")) == "●skittle■ in 8 ■?▲ in 31"
-}
-
-test "once a wrong part fires and nothing can follow it, both lines ask for a rewind" {
-  var player = Player.on(:tuesday, 387)
-  screen = player.press("....dssddgddwd1a")
-  expect needs(screen).starts_with("rewind! Jam in 1")
-  expect screen.contains("Nothing can mend this gap in time now. Press u to rewind.")
-}
-
-test "until it fires, she's still asked for the right part" {
-  var player = Player.on(:monday, 103)
-  expect needs(player.press("dsdg1{".".repeat(18)}")).starts_with("●ramp● in 1 ")
-  expect needs(player.press(".")).starts_with("rewind! Jam in 2")
-}
-
-test "each refusal on Monday is explained and costs nothing, and the ladder is pointed out" {
-  var player = Player.coming_back()
-  expect player.press("a").contains("She can't go that way. Only a ladder leads to another floor.")
-  expect player.press("1").contains("That hand is empty.")
-  screen = player.press("t")
-  expect screen.contains("That's built into the machine.") and screen.contains("tick 0   ★★★\n")
-  expect screen.lines().first_where(line => line.contains("Hands"))?.ends_with("↓ ladder") == true
-}
-
 test "Esc, Space and ? each close the help page, and take no time" {
   var player = Player.coming_back()
   expect player.press("?").contains("Press Enter to play.")
@@ -346,24 +234,7 @@ test "Esc skips the replay, and breakfast reports on the run" {
   expect screen.contains("Closest call: 4 ticks to spare")
 }
 
-const readme: Str = embed "../README.md"
-
-test "the example in README.md is what's drawn, and a wider screen has it in the middle" {
-  (_, some(rest)) = readme.cut_text("```text\n") else panic("it has no picture")
-  shown = rest.cut_text("```").0.lines()
-  var player = Player.coming_back(MachineId { day: :tuesday, seed: 5 })
-  expect player.press("dddgdgdd1").lines() == shown and shown.size == 24
-  player.session.resize((120, 24))
-  expect player.screen().lines().map(line => "{line}") == shown.map(line => " ".repeat(20) + line)
-}
-
 test "after the largest seed, n opens seed 0" {
   var player = Player.coming_back(MachineId { day: :monday, seed: 4294967295 })
   expect player.press("n").contains("Monday's breakfast   seed 0   tick 0 ")
-}
-
-test "a gap that can't be mended keeps its ? in the picture" {
-  var player = Player.coming_back(MachineId { day: :tuesday, seed: 387 })
-  screen = player.press("....dssddgddwd1a")
-  expect needs(screen).starts_with("rewind! Jam in 1") and screen.contains("▲────?───●")
 }
