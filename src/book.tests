@@ -1,4 +1,4 @@
-// These tests play the real game on a simulated machine, whose book begins empty.
+// What the book keeps while all goes well. The rest is in trouble.tests and backlog.tests.
 import sim
 import server/scenarios { becomes_true, read_file_bytes, start_command, wait }
 import ./program {
@@ -7,6 +7,15 @@ import ./program {
 import ./samples { slow_win, win }
 
 with scenarios
+
+fn opens_with_help(arguments: Str) -> Bool {
+  game = start_command(arguments, has_terminal: true)
+  has_help = press(game, "").contains("Press Enter to play.")
+  quit(game)
+  has_help
+}
+
+// ## Keeping a run
 
 test "a run outlasts q, Ctrl-C and a signal, however soon they come" {
   with_book(() => {
@@ -76,16 +85,14 @@ test "n discards a run that she's asked about and no other, and resumes the next
   })
 }
 
-test "of two games on one machine, the one that played last is kept, whichever quits last" {
-  with_book(() => {
-    (first, second) = (start("monday 1"), start("monday 1"))
-    _ = press(first, "d")
-    _ = press(second, "dd")
-    quit(second)
-    quit(first, each("q", "ryq", "nyq"))
-    expect saved("monday 1") == "tick 2 ★★★"
+test "without XDG_STATE_HOME, the book is under her home" {
+  with_book("HOME=/home/ann", () => {
+    quit(start("monday 1"), "dq")
+    expect read_file_bytes("/home/ann/.local/state/ahead-of-the-egg/monday-1.run") is not none
   })
 }
+
+// ## Bests
 
 test "more stars beat an earlier finish, and a tie isn't new" {
   with_book(() => {
@@ -110,12 +117,7 @@ test "a best is saved as the egg cracks, and outlasts a kill and any run that's 
   })
 }
 
-fn opens_with_help(arguments: Str) -> Bool {
-  game = start_command(arguments, has_terminal: true)
-  has_help = press(game, "").contains("Press Enter to play.")
-  quit(game)
-  has_help
-}
+// ## Where she comes back to
 
 test "she comes back to her run, and after breakfast to the next day" {
   with_book(() => {
@@ -149,15 +151,6 @@ test "she comes back to the machine that was open, however she left it" {
   })
 }
 
-test "of two games, she comes back to the one that she quit last" {
-  with_book(() => {
-    (first, second) = (start("monday 1"), start("tuesday 5"))
-    quit(second, "dq")
-    quit(first)
-    expect top(screen(start(""))).starts_with("Monday's breakfast seed 1 ")
-  })
-}
-
 test "until the book has a run or a best, the help page opens, on a Monday" {
   with_book(() => {
     expect opens_with_help("tuesday 5")
@@ -171,10 +164,16 @@ test "until the book has a run or a best, the help page opens, on a Monday" {
   })
 }
 
-test "without XDG_STATE_HOME, the book is under her home" {
-  with_book("HOME=/home/ann", () => {
-    quit(start("monday 1"), "dq")
-    expect read_file_bytes("/home/ann/.local/state/ahead-of-the-egg/monday-1.run") is not none
+// ## Two games at once
+
+test "of two games on one machine, the one that played last is kept, whichever quits last" {
+  with_book(() => {
+    (first, second) = (start("monday 1"), start("monday 1"))
+    _ = press(first, "d")
+    _ = press(second, "dd")
+    quit(second)
+    quit(first, each("q", "ryq", "nyq"))
+    expect saved("monday 1") == "tick 2 ★★★"
   })
 }
 
@@ -203,5 +202,14 @@ test "two games that crack their eggs at once leave the better best" {
 
     sim.set_max_delay(0ms)
     expect rows(press(start(""), "b")) == ["Monday's seed 1 ★★★ finish 35"]
+  })
+}
+
+test "of two games, she comes back to the one that she quit last" {
+  with_book(() => {
+    (first, second) = (start("monday 1"), start("tuesday 5"))
+    quit(second, "dq")
+    quit(first)
+    expect top(screen(start(""))).starts_with("Monday's breakfast seed 1 ")
   })
 }
