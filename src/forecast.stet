@@ -1,4 +1,5 @@
 // What lies ahead of the reaction: when it will reach each stage, and what has to be put right.
+import ./feed { Feed }
 import ./game { Game, Move }
 import ./machine { Mount, Stage }
 import ./parts { Motion, Part }
@@ -14,11 +15,7 @@ const faults_in_mind = 3
 pub data Fault { at: Size, mount: Mount, receives: Motion, is_lost: Bool = false }
 
 pub fn Fault.is_mended_by(self, part: Part) -> Bool {
-  @mount is :gap(missing) and turns(part, @receives, missing.delivers)
-}
-
-fn turns(part: Part, from: Motion, into: Motion) -> Bool {
-  part.life is not :fixture and part.accepts == from and part.delivers == into
+  @mount is :gap(missing) and part.turns(@receives, missing.delivers)
 }
 
 // It looks past each fault as if that had been put right.
@@ -67,71 +64,30 @@ pub fn Forecast.new(game: Game) -> Forecast {
 
   ahead = game.reaction.front + 1
   var faults = List<Fault>(), arrivals = List.filled(ahead, 0), detours = Map<Size, Part>()
-  var motion = game.reaction.motion, ticks: Int = game.reaction.ticks_left
-  var sender = game.stages[..ahead].find_last_where(stage => not stage.is_empty_hook())
-    else panic("the marble comes first")
+  var feed = Feed.from_reaction(game), ticks: Int = game.reaction.ticks_left
   for at in ahead..game.stages.size {
     invariant arrivals.size == at and ticks == countdown(game, at)
 
     arrivals.push(ticks)
     stage = game.stages[at]
-    if stage.is_empty_hook() { detours[at] = parts.detour_for(motion) }
+    if stage.is_empty_hook() { detours[at] = parts.detour_for(feed.motion) }
     ticks += if (stage.part else stage.missing_part()) is some(part) {
       part.ticks
     } else {
       hook_ticks
     }
 
-    if stage.part is some(part) and does_its_job(game, at, part, motion) {
-      if stage.mount is not :hook(_) or part.delivers != motion { sender = at }
-      motion = part.delivers
+    if stage.part is some(part) and feed.works_with(game, at, part) {
+      feed = feed.through(game, at, part)
     } else if not stage.is_empty_hook() {
-      is_lost = stage.mount is :gap(_) and not can_mend_gap(game, at, motion, sender)
-      faults.push(Fault { at, mount: stage.mount, receives: motion, is_lost })
-      motion = stage.built_to_deliver(motion)
+      is_lost = stage.mount is :gap(_) and not feed.can_mend_gap(game, at)
+      faults.push(Fault { at, mount: stage.mount, receives: feed.motion, is_lost })
+      feed.motion = stage.built_to_deliver(feed.motion)
     }
   }
 
   arrivals.push(ticks)
   Forecast { faults, arrivals, detours }
-}
-
-// A part may deliver another motion than its stage was built to, if those after it make that good.
-fn does_its_job(game: Game, at: Size, part: Part, motion: Motion) -> Bool {
-  part.accepts == motion
-    and (part.delivers == game.stages[at].built_to_deliver(motion)
-      or can_take(game, at + 1, part.delivers, sender: at))
-}
-
-// Whether the stages from `at` on can start from the motion that the part in `sender` delivers.
-fn can_take(game: Game, at: Size, motion: Motion, sender: Size) -> Bool {
-  stage = game.stages.get(at) else return true
-  match (stage.part, stage.mount) {
-    (some(part), :hook(_)) if part.accepts != motion => false
-    (some(part), :hook(_)) if part.delivers != motion => can_take(game, at + 1, part.delivers, at)
-    (_, :hook(_)) => can_take(game, at + 1, motion, sender)
-    (some(part), _) => does_its_job(game, at, part, motion)
-    (none, _) => can_mend_gap(game, at, motion, sender)
-  }
-}
-
-// A gap that gets another motion than it was built for needs a part that's to be had.
-fn can_mend_gap(game: Game, gap: Size, motion: Motion, sender: Size) -> Bool {
-  missing = game.stages[gap].missing_part() else return false
-  missing.accepts == motion or Part.all.any(part => {
-    turns(part, motion, missing.delivers) and is_to_be_had(game, part, gap, sender)
-  })
-}
-
-// Whether she could get this part before the reaction reaches the gap, however far away it is. The
-// one in `sender` doesn't count, since the gap gets its motion from that.
-fn is_to_be_had(game: Game, part: Part, gap: Size, sender: Size) -> Bool {
-  for at, stage in game.stages {
-    if at == sender or stage.part != part or not game.is_running() { continue }
-    if game.why_stuck(at) is none or (at < gap and part.life is :reusable) { return true }
-  }
-
-  game.hands.has(part) or game.stages.any(stage => stage.spare == part)
 }
 
 // How many moves she has before the reaction reaches this stage. The last of them can be the

@@ -42,6 +42,11 @@ pub table detour_for(motion: Motion) -> Part {
 
 pub fn Part.is_detour(self) -> Bool { self == detour_for(@accepts) }
 
+// Whether this is a part that she can fit, which turns the one motion into the other.
+pub fn Part.turns(self, from: Motion, into: Motion) -> Bool {
+  @life is not :fixture and @accepts == from and @delivers == into
+}
+
 // A detour changes nothing but the time, and is slower than any ordinary part.
 claim every motion: Motion {
   detour_for(motion).accepts == motion and detour_for(motion).delivers == motion

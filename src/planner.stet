@@ -153,7 +153,8 @@ fn Attempt.fetches(self, routes: Routes) -> List<Errand> {
   errands
 }
 
-// The places where this part is, or will be, to be had before the reaction gets to `target`.
+// The errands that could fetch this part: from the floor, or from a stage that fires before
+// `target`, if the part outlasts that.
 fn Attempt.sources(self, part: Part, target: Size) -> List<Errand> {
   var errands = List<Errand>()
   for at, stage in @game.stages {
