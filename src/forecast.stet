@@ -1,7 +1,7 @@
 // What lies ahead of the reaction: when it will reach each stage, and what has to be put right.
 import ./feed { Feed }
 import ./game { Game, Move }
-import ./machine { Mount, Stage }
+import ./machine { Stage }
 import ./parts { Motion, Part }
 import ./reaction { hook_ticks }
 import ./rules
@@ -9,13 +9,29 @@ import ./rules
 // How many faults ahead a player is expected to think.
 const faults_in_mind = 3
 
-// A stage that has to be put right, and is going to get `receives`. A gap needs a part, and a hook
-// needs clearing. A bolted stage is a fault only once a wrong part has fired, and can't be mended.
-// Nor can a gap that `is_lost`, since no part that would follow the wrong one is to be had.
-pub data Fault { at: Size, mount: Mount, receives: Motion, is_lost: Bool = false }
+// What a fault asks of her. A gap's cases have the part that was removed from it.
+pub type Need =
+  | part(Part)      // That part, or another that does its job with the motion that's coming.
+  | bare_hook       // What she has hung there has to come off.
+  | lost_gap(Part)  // A rewind, since a wrong part has fired and none to follow it is to be had.
+  | lost_stage      // A rewind, since a wrong part has fired before one that came with the machine.
 
+// A stage that has to be put right, and is going to get `receives`.
+pub data Fault { at: Size, receives: Motion, need: Need }
+
+fn Fault.new(game: Game, at: Size, feed: Feed) -> Fault {
+  need: Need = match game.stages[at].mount {
+    :gap(missing) => if feed.can_mend_gap(game, at) { :part(missing) } else { :lost_gap(missing) }
+    :hook(_) => :bare_hook
+    :bolted => :lost_stage
+  }
+
+  Fault { at, receives: feed.motion, need }
+}
+
+// Whether this part would do the job here, even if she can't get it.
 pub fn Fault.is_mended_by(self, part: Part) -> Bool {
-  @mount is :gap(missing) and part.turns(@receives, missing.delivers)
+  @need is :part(missing) | :lost_gap(missing) and part.turns(@receives, missing.delivers)
 }
 
 // It looks past each fault as if that had been put right.
@@ -80,8 +96,7 @@ pub fn Forecast.new(game: Game) -> Forecast {
     if stage.part is some(part) and feed.works_with(game, at, part) {
       feed = feed.through(game, at, part)
     } else if not stage.is_empty_hook() {
-      is_lost = stage.mount is :gap(_) and not feed.can_mend_gap(game, at)
-      faults.push(Fault { at, mount: stage.mount, receives: feed.motion, is_lost })
+      faults.push(Fault.new(game, at, feed))
       feed.motion = stage.built_to_deliver(feed.motion)
     }
   }

@@ -9,7 +9,7 @@ import ./week { Day }
 
 test "a gap is a fault, with a countdown" {
   forecast = Forecast.new(after(missing_skittle(), ">."))
-  expect forecast.faults == [Fault { at: 4, mount: :gap(:skittle), receives: :roll }]
+  expect forecast.faults == [Fault { at: 4, receives: :roll, need: :part(:skittle) }]
   expect forecast.ticks_to_reach(4) == 8 and forecast.ticks_until_fired(1) == 3
   expect forecast.ticks_to_crack() == 13
 }

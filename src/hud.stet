@@ -56,13 +56,12 @@ pub fn next_faults(game: Game, forecast: Forecast) -> List<Run> {
 }
 
 fn need(fault: Fault, style: Style) -> List<Run> {
-  match fault.mount {
-    :gap(missing) if not fault.is_lost => {
-      name = if fault.is_mended_by(missing) { missing.name } else { "?" }
-      [mark(fault.receives), run(name, style), mark(missing.delivers)]
+  match fault.need {
+    :part(missing) => {
+      [mark(fault.receives), run(words.gap_name(fault, missing), style), mark(missing.delivers)]
     }
-    :hook(_) => [run("bare hook", style)]
-    :gap(_) | :bolted => [run("rewind! Jam", style)]
+    :bare_hook => [run("bare hook", style)]
+    :lost_gap(_) | :lost_stage => [run("rewind! Jam", style)]
   }
 }
 

@@ -6,6 +6,7 @@ import ./layout { column_of, floor_of, floor_width, runs_leftward }
 import ./palette { danger, faint, good, hook_style, inventor_style, mark, plain, run, strong }
 import ./parts { Motion, Part }
 import ./sprites { Pose }
+import ./words
 
 // A column between two stages holds the arrow that joins them.
 const stage_width = sprites.width + 1
@@ -102,14 +103,15 @@ fn draw_stage(edit frame: Frame, x: Int, y: Int, game: Game, forecast: Forecast,
     style = if game.reaction.has_reached(at) { faint } else { hook_style }
     for row, line in ["┬", "│", "╰╯"] { frame.put(x + 4, y + row, line, style) }
     label = shelf(motion, "hook", motion, Style { ..style, reverse: at == game.reaction.front })
-  } else if fault is some(open) and stage.missing_part() is some(missing) {
+  } else if fault is some(open) and open.need is :part(missing) | :lost_gap(missing) {
+    // On purpose, a gap that's lost is drawn like any other, so that she can see which motions
+    // don't meet. Only the lines below the picture ask her to rewind.
     style = Style { ..danger, bold: forecast.faults[0] == open }
     for row, line in ["┌╌╌╌╌╌╌╌╌┐", "╎{centered(countdown)}╎", "└╌╌╌╌╌╌╌╌┘"] {
       frame.put(x, y + row, line, style)
     }
 
-    name = if open.is_mended_by(missing) { missing.name } else { "?" }
-    label = shelf(open.receives, name, missing.delivers, style)
+    label = shelf(open.receives, words.gap_name(open, missing), missing.delivers, style)
   }
 
   if is_mirrored { label.reverse() }

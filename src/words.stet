@@ -1,6 +1,6 @@
 // The sentences that tell the player what's going on.
 import ./controls
-import ./forecast { Forecast }
+import ./forecast { Fault, Forecast }
 import ./game { Game, Move, Refusal }
 import ./parts { Motion, Part }
 import ./reaction
@@ -49,21 +49,27 @@ fn has_only_wrong_parts(game: Game) -> Bool {
     and controls.natural_move(game) is not some(:fit(_))
 }
 
+// A gap goes by the name of its missing part, unless that wouldn't work there now.
+pub fn gap_name(fault: Fault, missing: Part) -> Str {
+  if fault.is_mended_by(missing) { missing.name } else { "?" }
+}
+
 // What the stage that she's at is for.
 pub fn stage_here(game: Game, forecast: Forecast) -> Text {
   stage = game.here()
   fault = forecast.fault_at(game.spot)
-  match (stage.part, stage.mount) {
-    _ if fault?.is_lost == true => "Nothing can mend this gap in time now. Press u to rewind."
-    (some(part), _) if fault is some(wrong) and part.accepts != wrong.receives => {
+  match stage.part {
+    _ if fault?.need is some(:lost_gap(_)) =>
+      "Nothing can mend this gap in time now. Press u to rewind."
+    some(part) if fault is some(wrong) and part.accepts != wrong.receives => {
       mismatch(part, wrong.receives)
     }
-    (some(part), _) if fault is some(wrong) => {
+    some(part) if fault is some(wrong) => {
       wanted = stage.built_to_deliver(wrong.receives)
       "The {part.name} stage gives {motion_noun(part.delivers)}, but should give {motion_noun(wanted)}."
     }
-    (some(part), _) => describe(part, game.reaction.has_fired(game.spot))
-    (none, :gap(missing)) if fault is some(open) => {
+    some(part) => describe(part, game.reaction.has_fired(game.spot))
+    none if fault is some(open) and open.need is :part(missing) => {
       "This gap needs a part that {job(open.receives, missing.delivers)}."
     }
     _ if forecast.detour_at(game.spot) is some(detour) => {
