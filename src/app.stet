@@ -1,5 +1,5 @@
 // The state of the interface, and what the player can do to it. It knows nothing of keys or cells.
-import ./forecast { Forecast }
+import ./forecast { is_all_repaired }
 import ./game { Game, Move, Refusal }
 import ./hint { Plan }
 import ./history { History }
@@ -19,6 +19,11 @@ pub type Phase =
 // What she's asked to confirm, since it could cost her a run.
 pub type Question = quit | restart | another_machine | take_over
 
+type Hinting =
+  | off
+  | advising
+  | reassuring  // She has just asked for a hint, and needed none.
+
 pub type App {
   pub readonly day: Day,
   pub readonly seed: Seed,
@@ -31,8 +36,7 @@ pub type App {
   pub question: Question? = none,
   pub readonly looking_at: Size? = none,  // The floor that the player has scrolled to.
   plan: Plan,                             // The latest way that's known to save this machine.
-  is_hinting: Bool = false,
-  is_reassured: Bool = false,             // She has just asked for a hint, and needed none.
+  hinting: Hinting = :off,
   pub readonly refusal: Refusal? = none,  // Why the last thing that she tried didn't happen.
   pub notice: Text? = none,               // What the book can't read.
 }
@@ -53,7 +57,7 @@ pub type App {
 
   // **Stars.** Only starting afresh wins one back. Short of that, a run that has lost a tick in any
   // way has two at most, and one that shows a hint has one.
-  claim if @is_hinting { @slate.stars == 1 }
+  claim if @hinting is :advising { @slate.stars == 1 }
   claim every method except [restart, rewind_to] {
     @slate.stars <= (old @slate).stars
       and (@history.tick() >= (old @history).tick() or @slate.stars <= 2)
@@ -64,7 +68,7 @@ pub type App {
 
   // While nothing is left to repair, only going back in time can cost one.
   claim every method except [rewind, take_over, restart] {
-    @slate == old @slate or not Forecast.new(old @history.now).faults.is_empty()
+    @slate == old @slate or not is_all_repaired(old @history.now)
   }
 
 pub fn App.new(day: Day, seed: Seed) -> App { App.of(day, seed, week.make_puzzle(day, seed)) }
@@ -142,7 +146,7 @@ fn App.move_on(edit self) {
   @refusal = none
   @notice = none
   @looking_at = none
-  @is_reassured = false
+  if @hinting is :reassuring { @hinting = :off }
 }
 
 pub fn App.play(edit self, move: Move) {
@@ -158,16 +162,15 @@ pub fn App.play(edit self, move: Move) {
 
   // A hint stays up while she's following it, until its errand is done.
   is_on_plan = @plan.followed_until(@history) == @history.tick()
-  if not is_on_plan or move is not :walk(_) | :wait { @is_hinting = false }
+  if not is_on_plan or move is not :walk(_) | :wait { @hinting = :off }
 }
 
 pub fn App.ask_for_hint(edit self) {
-  claim Forecast.new(@history.now).faults.is_empty() or @slate.stars == 1
+  claim is_all_repaired(@history.now) or @slate.stars == 1
 
   @move_on()
-  @is_reassured = Forecast.new(@history.now).faults.is_empty()
-  @is_hinting = not @is_reassured
-  if @is_reassured { return }
+  @hinting = if is_all_repaired(@history.now) { :reassuring } else { :advising }
+  if @hinting is :reassuring { return }
   @plan = hint.replan(@history, @plan, @puzzle.solution)
   @slate = :hinted
 }
@@ -178,12 +181,15 @@ pub fn App.hint(self) -> Text? {
     @slate.stars == 1 or said == "there's nothing left to repair."
   }
 
-  if @is_reassured { return hint.nothing_left }
-  if @is_hinting and @phase is :playing { hint.advice(@history, @plan) } else { none }
+  match @hinting {
+    :reassuring => hint.nothing_left
+    :advising if @phase is :playing => hint.advice(@history, @plan)
+    :advising | :off => none
+  }
 }
 
 pub fn App.can_stand_back(self) -> Bool {
-  @history.now.is_running() and Forecast.new(@history.now).faults.is_empty()
+  @history.now.is_running() and is_all_repaired(@history.now)
 }
 
 // Once nothing is left to repair, she waits for the egg, and the player goes straight to the
@@ -284,7 +290,7 @@ pub fn App.restart(edit self) {
   claim @slate.stars == 3
 
   @rewind_to(0)
-  @is_hinting = false
+  @hinting = :off
   @slate = :clean
 }
 

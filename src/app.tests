@@ -34,7 +34,7 @@ fn App.follow(edit self, hint: Str) {
   move = @last_move_of(hint)
   @play(move)
   expect @refusal is none
-  expect move is not :fit(_) or Forecast.new(@game()).fault_at(@game().spot) is none
+  expect move is not :fit(_) or forecast.Forecast.new(@game()).fault_at(@game().spot) is none
 }
 
 test "whatever she has played and rewound, the hints save the egg with no false step" (

@@ -105,6 +105,13 @@ pub fn Forecast.new(game: Game) -> Forecast {
   Forecast { faults, arrivals, detours }
 }
 
+pub fn is_all_repaired(game: Game) -> Bool {
+  // The claims about stars share this function with the code, so it says what it has to mean.
+  claim result == (Forecast.new(game).faults.size == 0)
+
+  Forecast.new(game).faults.is_empty()
+}
+
 // How many moves she has before the reaction reaches this stage. The last of them can be the
 // repair.
 pub fn Forecast.ticks_to_reach(self, at: Size) -> Int { @arrivals[at] }
