@@ -95,7 +95,7 @@ fn Book.is_empty(self) -> Bool {
 }
 
 pub fn Book.open_page(edit self) {
-  var notice = ""
+  var notice: Text? = none
   var machines = @shelf.machines() catch _ {
     notice = "The book can't read its folder."
     Set<MachineId>()

@@ -96,7 +96,8 @@ pub fn offers(game: Game) -> List<Run> {
 
   up = if words.action(game, :walk(:up)) is none { "" } else { "↑" }
   down = if words.action(game, :walk(:down)) is none { "" } else { "↓" }
-  if up != down { line.push(run("{up}{down} ladder", faint)) }
+  arrows = "{up}{down}"
+  if not arrows.is_empty() { line.push(run("{arrows} ladder", faint)) }
   line
 }
 

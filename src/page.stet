@@ -18,7 +18,7 @@ pub data Row {
 pub data Page {
   rows: List<Row>,
   selected: Size = 0,
-  notice: Text = "",     // About the whole book.
+  notice: Text? = none,  // About the whole book.
   remark: Text? = none,  // About the machine that's selected.
   replay: App? = none,   // A best is replayed on a machine of its own, so that hers is left alone.
 }

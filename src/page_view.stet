@@ -22,7 +22,7 @@ pub fn draw(edit page: Page, is_not_saved: Bool) {
     page.select(chosen)
   })
 
-  screen.line([run(page.remark else page.notice, danger)])
+  screen.line([run(page.remark else page.notice else "", danger)])
   screen.line(hud.keys([
     ("↑↓", "choose"),
     ("Enter", "open"),
