@@ -64,11 +64,6 @@ pub proof fn she_can_step_back(stages: [Stage], from: Size, direction: Direction
 pub fn step(stages: [Stage], from: Size, direction: Direction) -> Size? {
   require from < stages.size
 
-  claim if result is some(to) {
-    to < stages.size
-      and (floor_of(to) - floor_of(from)).abs() + (column_of(to) - column_of(from)).abs() == 1
-  }
-
   // She goes just where the direction and the ladders lead, and is never stopped if there's a way.
   claim if result is some(to) { is_step(stages, from, direction, to) }
   claim every to in 0..stages.size {
