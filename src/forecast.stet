@@ -81,6 +81,7 @@ pub fn Forecast.new(game: Game) -> Forecast {
   ahead = game.reaction.front + 1
   var faults = List<Fault>(), arrivals = List.filled(ahead, 0), detours = Map<Size, Part>()
   var feed = Feed.from_reaction(game), ticks: Int = game.reaction.ticks_left
+  arrivals.reserve(game.stages.size + 1 - ahead)
   for at in ahead..game.stages.size {
     invariant arrivals.size == at and ticks == countdown(game, at)
 
