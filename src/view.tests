@@ -1,8 +1,6 @@
-import system { FakeDisk }
+// What has to hold whichever key she presses, on any screen.
 import ./player { Player }
 import ./replay { replay_tick }
-
-with Fs, Disk, FileInfo, FileControl = FakeDisk.new()
 
 test "the machine stands still until she moves, and a refused move costs nothing" {
   var player = Player()
