@@ -30,7 +30,7 @@
 
 ### Faults, hints and stars
 - The green parts are those for the faults that "Needs" lists.
-- Neighboring gaps and hooks may be filled with any parts that work together, and Space leaves such a repair alone. Any other part is wrong, and is marked in its own stage, with that stage's countdown. "Needs" then asks for what the gap should hold, or for a bare hook. Once the part has begun to fire, it asks for a rewind if that leaves a stage that came with the machine without its motion, or a gap with no part to be had. The gap's own line then asks for one too, and its picture keeps the `?`.
+- Neighboring gaps and hooks may be filled with any parts that work together, and Space leaves such a repair alone. A wrong part is marked in its own stage, with that stage's countdown. "Needs" then asks for what the gap should hold, or for a bare hook. Once the part has begun to fire, it asks for a rewind if that leaves a stage that came with the machine without its motion, or a gap with no part to be had. The gap's own line then asks for one too, and its picture keeps the `?`.
 - A part that she has fitted elsewhere is to be had for a gap, even from a sound repair or a hook. The one that changes the gap's motion isn't, even with an empty hook between them. A part that's due to fire counts as if every fault before it had been put right, but after a jam no part in a stage counts.
 - Once she has left the known plan, a hint tries the likely errands and the rest of that plan, and otherwise asks her to rewind. It never repeats her own moves as advice, goes away if she rewinds to before its advice begins, and isn't saved.
 - After taking over, her stars come from the run that was replayed, and not from the one that it replaces.

@@ -44,7 +44,7 @@ Press Enter to close the help page, and then type `dddgdgdd1`. The inventor walk
  ←↑↓→ walk  Space take/fit  . wait  u rewind  h hint  [ ] look  b book  ? help
 ```
 
-The inventor is `Ö`, and each dashed box is a gap, with the number of ticks until the reaction gets there. The line under the title is the whole chain, in which `×` is a fault, `∪` a hook, `+` a part that you need and `0` the egg. "Needs" lists the next three faults. Press `q` to quit.
+The inventor is `Ö`, and each dashed box is a gap, with the number of ticks until the reaction gets there. The line under the title is the whole chain, in which `×` is a gap or another fault, `∪` a hook, `+` a part that you need and `0` the egg. "Needs" lists the next three faults. Press `q` to quit.
 
 ## Playing
 Each move that you make runs the machine on by one tick. Fill each gap before its countdown ends, or the machine jams.
@@ -77,7 +77,7 @@ An egg earns ★★★ with no hint and no rewind, ★★ with rewinds but no hi
 A run's *finish* is the tick on which you last fitted a part. A machine's *best* is the win with the most stars, and then the earliest finish. A tie keeps the older one.
 
 ## The breakfast book
-The book keeps each machine's unfinished run and its best, and it saves by itself. However you open a machine, its run goes on where it stopped. With no arguments, the game opens the machine that you last had open, or the next in the week if you had just cracked its egg.
+The book keeps each machine's unfinished run and its best, and it saves by itself, so you can quit at any time. However you open a machine, its run goes on where it stopped. With no arguments, the game opens the machine that you last had open, or the next in the week if you had just cracked its egg.
 
 - `b` opens the book's page, which lists your machines with the most recently played first. Up and down choose one, Enter opens it and keeps the run that you leave, `p` replays its best, and Esc closes the page.
 - While a best is replayed, `c` closes the page and takes over on the best's machine. A run that you leave on another machine is kept. If the best's own machine has an unfinished run past tick 0, the replay waits while the game asks, and a yes discards that run.
@@ -111,7 +111,7 @@ The book is the folder ahead-of-the-egg, under `$XDG_STATE_HOME` or else `~/.loc
 - Only a key changes a run, and never a timer. A rewind restores the previous tick exactly.
 - The replay of your own run starts at the marble and goes a tick at a time, and no key but `c` changes the run meanwhile.
 - Taking over keeps the replayed run up to the replay's tick. It needs your yes, unless a check has found no other unfinished moves.
-- Within a run, a hint leaves one star, going back in time leaves two at most, and nothing else costs one. You get no advice while you have more than one.
+- Within a run, a hint leaves one star, going back in time leaves two at most, and nothing else costs one. `h` counts as a hint unless the game finds no fault left, and you get no advice while you have more than one star.
 - A saved record gives back the very run that went in, with its stars, and is never played on another machine.
 - When the book chooses what to save, a best gives way only to a better one, and a record that it finds damaged gives way to nothing.
 - `q` doesn't quit without asking while the book holds moves that it has still to save, other than a win that's waiting.

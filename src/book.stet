@@ -20,6 +20,7 @@ pub type Book {
   // The open machine's run, as it was after the last key.
   seen: Record = Record { played_at: 0, slate: :clean, moves: [], stages: [] },
   is_seen_won: Bool = false,  // Whether that run has cracked its egg.
+
   told: List<Text> = [],  // What she's been told can't be read, since she opened the machine.
   pub readonly is_failing: Bool = false,  // Whether the last save left out anything that matters.
   pub readonly verdict: Verdict = :unknown,
